@@ -1,0 +1,22 @@
+fn track_of(quarters: [Activity]) -> Track<Activity> {
+  var history = track.starting_at<Activity>(100)
+  for activity in quarters { history.add_quarter(activity) }
+  history
+}
+
+test "quarters that are alike join into one span" {
+  spans = track_of([:handwork, :handwork, :drying, :handwork]).spans
+  expect spans.map(span => (span.from, span.until)) == [(100, 102), (102, 103), (103, 104)]
+}
+
+test "every quarter is counted under its own heading" (quarters: List<Activity>) {
+  var hours = Hours {}
+  hours.add(track_of(quarters))
+  for activity in Activity.all {
+    expect hours.spent_on(activity) == quarters.count(other => other == activity)
+  }
+
+  expect hours.drying() == quarters.count(activity => activity is :drying | :damp)
+  expect hours.avoidable() == track_of(quarters).time_when(activity => activity.is_avoidable())
+  expect hours.total() == quarters.size
+}
