@@ -1,0 +1,120 @@
+// One job's way through the shop.
+import ./calendar { Quarters, Time }
+import ./craft { Binder, Press, Step, Ticket }
+import ./paste { Air, Paste }
+
+pub type Stage =
+  | ready
+  | in_hand(Binder, Press?)
+  | drying(Paste, Press?)
+  | dry(Press, since: Time)
+  | coming_out(Binder, Press, dry_since: Time)
+  | gone(Time)
+
+// Why something can't have happened.
+pub type Impossible =
+  | unknown_job
+  | booked_twice
+  | wrong_stage
+  | wrong_binder
+  | wrong_press
+  | binder_busy
+  | press_full
+
+pub type Job {
+  pub readonly ticket: Ticket,
+  pub readonly step_index: Size,
+  pub readonly stage: Stage,
+} where step_index < ticket.steps.size
+
+pub fn Job.new(take ticket: Ticket) -> Job { Job { ticket, step_index: 0, stage: :ready } }
+
+// The step that's under way or waiting to begin. It lasts until the book is dry and out of its
+// press.
+pub fn Job.step(self) -> read Step { @ticket.steps[@step_index] }
+
+pub fn Job.binder(self) -> Binder? {
+  match @stage {
+    :in_hand(binder, _) | :coming_out(binder, _, _) => binder
+    else => none
+  }
+}
+
+pub fn Job.press(self) -> Press? {
+  match @stage {
+    :in_hand(_, press) | :drying(_, press) => press
+    :dry(press, _) | :coming_out(_, press, _) => press
+    :ready | :gone(_) => none
+  }
+}
+
+// When the book dried, if it's dry and still in its press.
+pub fn Job.dry_since(self) -> Time? {
+  match @stage {
+    :dry(_, since) | :coming_out(_, _, since) => since
+    else => none
+  }
+}
+
+pub fn Job.left_at(self) -> Time? {
+  if @stage is :gone(time) { time } else { none }
+}
+
+// A job that leaves just as it's due is on time.
+pub fn Job.lateness(self, now: Time) -> Quarters { max(0, (@left_at() else now) - @ticket.due) }
+
+pub fn Job.begin_step(edit self, binder: Binder, press: Press?) {
+  claim if fails { identical(self, old self) }
+
+  if @stage is not :ready { fail Impossible.wrong_stage }
+  if not craft.can_do(binder, @step().task) { fail Impossible.wrong_binder }
+  suits = if press is some(chosen) {
+    @step().presses.has(chosen)
+  } else {
+    @step().presses.is_empty()
+  }
+
+  if not suits { fail Impossible.wrong_press }
+  @stage = :in_hand(binder, press)
+}
+
+pub fn Job.begin_emptying(edit self, binder: Binder) {
+  // A wet book never comes out of its press.
+  claim if old @stage is :drying(_, _) { fails }
+  claim if fails { identical(self, old self) }
+
+  :dry(press, since) = @stage else fail Impossible.wrong_stage
+  @stage = :coming_out(binder, press, since)
+}
+
+pub fn Job.finish_handwork(edit self, now: Time) {
+  claim if fails { identical(self, old self) }
+
+  match @stage {
+    :in_hand(_, press) => @leave_to_dry(paste.fresh(@step().drying), press, now)
+    :coming_out(_, _, _) => @end_step(now)
+    else => fail Impossible.wrong_stage
+  }
+}
+
+// Dries the book, if it's wet, through the quarter that ends now.
+pub fn Job.dry_a_quarter(edit self, air: Air, now: Time) {
+  if @stage is :drying(wet, press) { @leave_to_dry(wet.after_a_quarter(air), press, now) }
+}
+
+fn Job.leave_to_dry(edit self, wet: Paste?, press: Press?, now: Time) {
+  match (wet, press) {
+    (some(still_wet), _) => @stage = :drying(still_wet, press)
+    (none, some(holder)) => @stage = :dry(holder, now)
+    (none, none) => @end_step(now)
+  }
+}
+
+fn Job.end_step(edit self, now: Time) {
+  if @step_index + 1 == @ticket.steps.size {
+    @stage = :gone(now)
+  } else {
+    @step_index += 1
+    @stage = :ready
+  }
+}

@@ -1,0 +1,48 @@
+fn atlas() -> Job {
+  Job(Ticket {
+    number: 1,
+    title: "Atlas",
+    description: "",
+    due: 10,
+    steps: [
+      Step { task: :glue, handwork: 1, drying: 2, presses: [:lying] },
+      Step { task: :back, handwork: 1, drying: 1 },
+    ],
+  })
+}
+
+test "a book stays in its press until it's taken out, but leaves the rack once it's dry" {
+  var job = atlas()
+  job.begin_step(:ivy, :lying)
+  job.finish_handwork(1)
+  job.dry_a_quarter(:fair, 2)
+  expect job.begin_emptying(:ivy) fails Impossible.wrong_stage
+  job.dry_a_quarter(:fair, 3)
+  job.dry_a_quarter(:fair, 4)
+  expect job.press() == :lying and job.dry_since() == 3
+
+  job.begin_emptying(:ruth)
+  expect job.press() == :lying and job.binder() == :ruth
+  job.finish_handwork(5)
+  expect job.press() is none and job.step().task == :back
+
+  job.begin_step(:tomas, none)
+  job.finish_handwork(11)
+  job.dry_a_quarter(:fair, 12)
+  expect job.left_at() == 12 and job.lateness(50) == 2
+}
+
+test "a job that's still in the shop is late only once its time has passed" {
+  expect [9, 10, 11].map(now => atlas().lateness(now)) == [0, 0, 1]
+}
+
+test "work that the ticket doesn't allow is refused" {
+  var job = atlas()
+  expect job.finish_handwork(0) fails Impossible.wrong_stage
+  expect job.begin_step(:ivy, none) fails Impossible.wrong_press
+  expect job.begin_step(:ivy, :standing) fails Impossible.wrong_press
+  job.begin_step(:ivy, :lying)
+  expect job.begin_step(:ruth, :lying) fails Impossible.wrong_stage
+  job.end_step(1)
+  expect job.begin_step(:ivy, none) fails Impossible.wrong_binder
+}
