@@ -1,7 +1,9 @@
 // One job's way through the shop.
 import ./calendar { Quarters, Time }
 import ./craft { Binder, Press, Step, Ticket }
+import ./hours { Activity, Hours }
 import ./paste { Air, Paste }
+import ./track { Track }
 
 pub type Stage =
   | ready
@@ -25,9 +27,14 @@ pub type Job {
   pub readonly ticket: Ticket,
   pub readonly step_index: Size,
   pub readonly stage: Stage,
+  pub readonly history: Track<Activity>,
 } where step_index < ticket.steps.size
 
-pub fn Job.new(take ticket: Ticket) -> Job { Job { ticket, step_index: 0, stage: :ready } }
+pub fn Job.new(take ticket: Ticket, now: Time) -> Job {
+  claim result.arrived_at() == now
+
+  Job { ticket, step_index: 0, stage: :ready, history: track.starting_at(now) }
+}
 
 // The step that's under way or waiting to begin. It lasts until the book is dry and out of its
 // press.
@@ -56,8 +63,19 @@ pub fn Job.dry_since(self) -> Time? {
   }
 }
 
+pub fn Job.arrived_at(self) -> Time { @history.from }
+
 pub fn Job.left_at(self) -> Time? {
   if @stage is :gone(time) { time } else { none }
+}
+
+// The time by the clock since the job came in, which stops when it leaves.
+pub fn Job.stay(self, now: Time) -> Quarters { (@left_at() else now) - @arrived_at() }
+
+pub fn Job.hours(self) -> Hours {
+  var counted = Hours {}
+  counted.add(@history)
+  counted
 }
 
 // A job that leaves just as it's due is on time.
@@ -97,9 +115,12 @@ pub fn Job.finish_handwork(edit self, now: Time) {
   }
 }
 
-// Dries the book, if it's wet, through the quarter that ends now.
-pub fn Job.dry_a_quarter(edit self, air: Air, now: Time) {
-  if @stage is :drying(wet, press) { @leave_to_dry(wet.after_a_quarter(air), press, now) }
+// Counts a quarter under `activity`, and dries the book through it if it's wet.
+pub fn Job.spend_quarter(edit self, activity: Activity, air: Air) {
+  @history.add_quarter(activity)
+  if @stage is :drying(wet, press) {
+    @leave_to_dry(wet.after_a_quarter(air), press, @history.until)
+  }
 }
 
 fn Job.leave_to_dry(edit self, wet: Paste?, press: Press?, now: Time) {

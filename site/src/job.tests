@@ -1,35 +1,42 @@
 fn atlas() -> Job {
-  Job(Ticket {
-    number: 1,
-    title: "Atlas",
-    description: "",
-    due: 10,
-    steps: [
-      Step { task: :glue, handwork: 1, drying: 2, presses: [:lying] },
-      Step { task: :back, handwork: 1, drying: 1 },
-    ],
-  })
+  Job(
+    Ticket {
+      number: 1,
+      title: "Atlas",
+      description: "",
+      due: 10,
+      steps: [
+        Step { task: :glue, handwork: 1, drying: 2, presses: [:lying] },
+        Step { task: :back, handwork: 1, drying: 1 },
+      ],
+    },
+    0,
+  )
 }
 
 test "a book stays in its press until it's taken out, but leaves the rack once it's dry" {
   var job = atlas()
   job.begin_step(:ivy, :lying)
+  job.spend_quarter(:handwork, :fair)
   job.finish_handwork(1)
-  job.dry_a_quarter(:fair, 2)
+  job.spend_quarter(:drying, :fair)
   expect job.begin_emptying(:ivy) fails Impossible.wrong_stage
-  job.dry_a_quarter(:fair, 3)
-  job.dry_a_quarter(:fair, 4)
+  job.spend_quarter(:drying, :fair)
+  job.spend_quarter(:no_binder, :fair)
   expect job.press() == :lying and job.dry_since() == 3
 
   job.begin_emptying(:ruth)
   expect job.press() == :lying and job.binder() == :ruth
+  job.spend_quarter(:handwork, :fair)
   job.finish_handwork(5)
   expect job.press() is none and job.step().task == :back
 
   job.begin_step(:tomas, none)
+  for _ in 0..6 { job.spend_quarter(:handwork, :fair) }
   job.finish_handwork(11)
-  job.dry_a_quarter(:fair, 12)
-  expect job.left_at() == 12 and job.lateness(50) == 2
+  job.spend_quarter(:drying, :fair)
+  expect job.left_at() == 12 and job.lateness(50) == 2 and job.stay(50) == 12
+  expect job.hours() == Hours { handwork: 8, usual_drying: 3, no_binder: 1 }
 }
 
 test "a job that's still in the shop is late only once its time has passed" {

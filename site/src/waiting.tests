@@ -4,15 +4,15 @@ const noon = calendar.november(2, 12)
 const night = calendar.november(2, 23)
 
 fn pressed(number: Int, press: Press, is_dry: Bool) -> Job {
-  var book = Job(ticket(number, [casing_in(1)]))
+  var book = Job(ticket(number, [casing_in(1)]), 0)
   book.begin_step(:tomas, press)
   book.finish_handwork(0)
-  if is_dry { book.dry_a_quarter(:fair, 1) }
+  if is_dry { book.spend_quarter(:drying, :fair) }
   book
 }
 
 test "a wait is put down to a press only if every press that would do is full" {
-  waiter = Job(ticket(3, [casing_in(1)]))
+  waiter = Job(ticket(3, [casing_in(1)]), 0)
   dry = pressed(1, :nipping, true)
   wet = pressed(1, :nipping, false)
   other = pressed(2, :standing, false)

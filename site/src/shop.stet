@@ -1,0 +1,89 @@
+// The shop at one moment. Only two things change it: an event, and a quarter of an hour going by.
+import ./calendar { Time }
+import ./craft { Binder, JobNumber, Press, Ticket }
+import ./hours { Hours }
+import ./job { Impossible, Job }
+import ./paste { Air }
+import ./waiting
+
+pub type Event =
+  | booked(Ticket)
+  | began(JobNumber, Binder, Press?)
+  | began_emptying(JobNumber, Binder)
+  | finished(JobNumber)
+  | air_turned(Air)
+
+pub type Shop { pub readonly now: Time, pub readonly air: Air, pub readonly jobs: List<Job> }
+  // Every job's time is counted up to now, or up to when it left.
+  claim every each in @jobs { each.history.until == (each.left_at() else @now) }
+  // No press holds two books, and no binder has two in hand.
+  claim every i in 0..@jobs.size {
+    every j in 0..@jobs.size { i == j or are_apart(@jobs[i], @jobs[j]) }
+  }
+
+spec fn are_apart(a: Job, b: Job) -> Bool {
+  (a.press() is none or a.press() != b.press()) and (a.binder() is none or a.binder() != b.binder())
+}
+
+pub proof fn hours_add_up_to_the_stay(shop: Shop, index: Size) {
+  require index < shop.jobs.size
+
+  spec counted = shop.jobs[index].hours()
+  claim counted.handwork + counted.drying() + counted.delay() == shop.jobs[index].stay(shop.now)
+}
+
+pub fn Shop.new() -> Shop { Shop { now: calendar.start, air: :fair, jobs: [] } }
+
+pub fn Shop.find(self, number: JobNumber) -> read Job? {
+  @jobs.first_where(each => each.ticket.number == number)
+}
+
+pub fn Shop.hours(self) -> Hours {
+  var counted = Hours {}
+  for each in @jobs { counted.add(each.history) }
+  counted
+}
+
+pub fn Shop.apply(edit self, event: Event) {
+  claim @now == old @now
+
+  match event {
+    :booked(ticket) => {
+      if @find(ticket.number) is not none { fail Impossible.booked_twice }
+      @jobs.push(Job(ticket, @now))
+    }
+    :began(number, binder, press) => {
+      @check_free(binder, press)
+      @jobs[@position(number)].begin_step(binder, press)
+    }
+    :began_emptying(number, binder) => {
+      @check_free(binder, none)
+      @jobs[@position(number)].begin_emptying(binder)
+    }
+    :finished(number) => @jobs[@position(number)].finish_handwork(@now)
+    :air_turned(air) => @air = air
+  }
+}
+
+pub fn Shop.pass_quarter(edit self) {
+  claim @now == old @now + 1
+
+  // Every job is judged by the shop as the quarter began, so their order makes no difference.
+  activities = @jobs.map(each => waiting.activity(each, @jobs, @now))
+  for i, activity in activities {
+    if activity is some(heading) { @jobs[i].spend_quarter(heading, @air) }
+  }
+
+  @now += 1
+}
+
+fn Shop.position(self, number: JobNumber) -> Size {
+  @jobs.find_where(each => each.ticket.number == number) else fail Impossible.unknown_job
+}
+
+fn Shop.check_free(self, binder: Binder, press: Press?) {
+  if waiting.in_hands_of(@jobs, binder) is not none { fail Impossible.binder_busy }
+  if press is some(wanted) and waiting.in_press(@jobs, wanted) is not none {
+    fail Impossible.press_full
+  }
+}
