@@ -1,6 +1,7 @@
 // Small jobs for the tests of the rules.
 import ./calendar { Quarters, Time, november }
 import ./craft { JobNumber, Step, Ticket }
+import ./replay { Entry }
 
 pub const sewing = Step { task: :sew, handwork: 4 }
 
@@ -15,4 +16,29 @@ pub fn casing_in(drying: Quarters) -> Step {
 // Jobs 1, 2 and 3 are Atlas, Bible and Cookbook.
 pub fn ticket(number: JobNumber, steps: [Step], due: Time = november(13, 17)) -> Ticket {
   Ticket { number, title: ["Atlas", "Bible", "Cookbook"][number - 1], description: "", due, steps }
+}
+
+// Atlas is glued by 09:00 on Monday and dry by 11:00, but isn't out of the lying press until 09:00
+// on Tuesday. Bible waits an hour for Ruth to mend it, and from 10:00 waits for that press.
+pub fn blocked_press() -> List<Entry> {
+  mending = Step { task: :mend, handwork: 4 }
+  [
+    Entry { at: november(2, 8), event: :booked(ticket(1, [gluing(8)])) },
+    Entry {
+      at: november(2, 8),
+      event: :booked(ticket(2, [mending, gluing(8)], due: november(3, 8))),
+    },
+    Entry { at: november(2, 8), event: :booked(ticket(3, [sewing])) },
+    Entry { at: november(2, 8), event: :began(1, :ivy, :lying) },
+    Entry { at: november(2, 8), event: :began(3, :ruth, none) },
+    Entry { at: november(2, 9), event: :finished(1) },
+    Entry { at: november(2, 9), event: :finished(3) },
+    Entry { at: november(2, 9), event: :began(2, :ruth, none) },
+    Entry { at: november(2, 10), event: :finished(2) },
+    Entry { at: november(3, 8, minutes: 45), event: :began_emptying(1, :tomas) },
+    Entry { at: november(3, 9), event: :finished(1) },
+    Entry { at: november(3, 9), event: :began(2, :tomas, :lying) },
+    Entry { at: november(3, 10), event: :finished(2) },
+    Entry { at: november(3, 11), event: :air_turned(:damp) },
+  ]
 }

@@ -1,0 +1,47 @@
+// Replays a log of events. All that the page shows comes from one Snapshot, which is built afresh
+// from the start of the log for each moment, so it can't matter how that moment was reached.
+import ./calendar { Time }
+import ./shop { Event, Shop }
+
+pub data Entry { at: Time, event: Event }
+
+pub type Snapshot { pub readonly shop: Shop }
+
+// The log needn't be in order of time. Entries with the same time happen in the order they're
+// listed.
+pub fn at(log: [Entry], now: Time) -> Snapshot {
+  require now >= calendar.start
+  claim result.shop.now == now
+
+  play(log.filter(entry => entry.at <= now), now)
+}
+
+// Two logs that agree up to a moment show the same at that moment, whatever happens afterward.
+pub proof fn nothing_later_leaks_in(log: [Entry], other: [Entry], now: Time) {
+  require now >= calendar.start
+  require identical(log.filter(entry => entry.at <= now), other.filter(entry => entry.at <= now))
+  claim if at(log, now) returns shown and at(other, now) returns also_shown {
+    identical(shown, also_shown)
+  }
+}
+
+fn play(past: [Entry], now: Time) -> Snapshot {
+  var snapshot = Snapshot { shop: Shop() }
+  for entry in past.sorted_by(each => each.at) {
+    snapshot.run_until(entry.at)
+    snapshot.apply(entry.event)
+  }
+
+  snapshot.run_until(now)
+  snapshot
+}
+
+fn Snapshot.apply(edit self, event: Event) {
+  @shop.apply(event) catch _ { panic("the log has an event that can't have happened") }
+}
+
+fn Snapshot.run_until(edit self, time: Time) {
+  claim @shop.now == max(old @shop.now, time)
+
+  while @shop.now < time { @shop.pass_quarter() }
+}

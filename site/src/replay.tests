@@ -1,0 +1,22 @@
+import ./calendar { november }
+import ./samples { blocked_press }
+
+test "an event shows from its own moment, and not a quarter sooner" {
+  expect at(blocked_press(), november(2, 8, minutes: 45)).shop.jobs[2].left_at() is none
+  expect at(blocked_press(), november(2, 9)).shop.jobs[2].left_at() == november(2, 9)
+}
+
+test "the drying that remains knows nothing of damp that's still to come" {
+  forecasts = [november(3, 10, minutes: 45), november(3, 11)].map(now => {
+    then = at(blocked_press(), now).shop
+    if then.jobs[1].stage is :drying(paste, _) { paste.time_left(then.air) } else { 0 }
+  })
+
+  expect forecasts == [5, 8]
+}
+
+test "a log may be empty, or out of order" {
+  expect at([], calendar.end).shop.hours().total() == 0
+  latest_first = blocked_press().sorted_by(entry => -entry.at)
+  expect at(latest_first, calendar.end) == at(blocked_press(), calendar.end)
+}
