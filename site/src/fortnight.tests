@@ -1,0 +1,126 @@
+import ./calendar { Time }
+import ./hours { Activity, Hours }
+
+// A slow second opinion. It reads the log directly, and shares no rule with the replay.
+
+data Stint { job: Int, binder: Binder, press: Press?, is_emptying: Bool, from: Time, until: Time }
+
+// One step of one job. It's `over` when the book is dry and out of its press.
+data Spell { job: Int, press: Press?, from: Time, pasted: Time, usual: Int, dry: Time, over: Time }
+
+const never_yet = 1_000_000
+
+fn is_working_hour(time: Time) -> Bool { time / 96 is not 5 | 6 and 32 <= time % 96 < 68 }
+
+fn stints() -> List<Stint> {
+  log.filter_map(entry => {
+    (number, binder, press, is_emptying): (Int, Binder, Press?, Bool) = match entry.event {
+      :began(which, who, place) => (which, who, place, false)
+      :began_emptying(which, who) => (which, who, none, true)
+      else => return none
+    }
+
+    ending = log.first_where(later => later.at > entry.at and later.event == :finished(number))
+    Stint {
+      job: number,
+      binder,
+      press,
+      is_emptying,
+      from: entry.at,
+      until: ending?.at else never_yet,
+    }
+  })
+}
+
+fn dry_at(pasted: Time, usual: Int) -> Time {
+  var time = pasted, dried = 0.0
+  while dried < F64(usual) {
+    dried += if orders.damp_from <= time < orders.damp_until { 0.5 } else { 1.0 }
+    time += 1
+  }
+
+  time
+}
+
+fn spells_of(order: orders.Order) -> List<Spell> {
+  own = all_stints.filter(stint => stint.job == order.number)
+  var spells = List<Spell>()
+  for i, stint in own.filter(each => not each.is_emptying) {
+    usual = order.steps[i].drying
+    dry = dry_at(stint.until, usual)
+    emptied = own.first_where(each => each.is_emptying and each.from > stint.from)?.until
+    over = if stint.press is none { dry } else { emptied else never_yet }
+    spells.push(Spell {
+      job: stint.job,
+      press: stint.press,
+      from: stint.from,
+      pasted: stint.until,
+      usual,
+      dry,
+      over,
+    })
+  }
+
+  spells
+}
+
+const all_stints: List<Stint> = stints()
+const all_spells: List<Spell> = orders.all.flat_map(spells_of)
+
+fn expected_activity(order: orders.Order, time: Time) -> Activity? {
+  own = all_spells.filter(spell => spell.job == order.number)
+  step = try order.steps.get(own.count(spell => spell.over <= time))
+  if time < order.arrives { return none }
+  if own.first_where(spell => spell.pasted <= time < spell.dry) is some(wet) {
+    return if time < wet.pasted + wet.usual { :drying } else { :damp }
+  }
+
+  if not is_working_hour(time) { return :shut }
+  if all_stints.any(each => each.job == order.number and each.from <= time < each.until) {
+    return :handwork
+  }
+
+  if own.any(spell => spell.dry <= time < spell.over) { return :no_binder }
+
+  in_the_way = all_spells.filter(
+    spell => spell.from <= time < spell.over and step.presses.any(press => spell.press == press)
+  )
+  if step.presses.is_empty() or in_the_way.size < step.presses.size { return :no_binder }
+  if in_the_way.any(spell => spell.dry <= time) { :dry_book } else { :full_press }
+}
+
+test "the replay counts every quarter of every job as the second opinion does" {
+  bindery = replay.at(log, calendar.end).shop
+  expect bindery.jobs.size == 14
+  for i, order in orders.all {
+    var expected = Hours {}
+    for time in calendar.start..calendar.end {
+      activity = expected_activity(order, time)
+      span = bindery.jobs[i].history.spans.first_where(each => each.from <= time < each.until)
+      expect span?.state == activity
+      if activity is some(heading) { expected.spent_on(heading) += 1 }
+    }
+
+    expect bindery.jobs[i].hours() == expected
+  }
+}
+
+test "no job waits for a binder while someone who could do the work is idle" {
+  for order in orders.all {
+    own = all_spells.filter(spell => spell.job == order.number)
+    for time in calendar.start..calendar.end {
+      if expected_activity(order, time) != :no_binder { continue }
+      needs_emptying = own.any(spell => spell.dry <= time < spell.over)
+      task = order.steps[own.count(spell => spell.over <= time)].task
+      for binder in Binder.all.filter(each => needs_emptying or craft.can_do(each, task)) {
+        expect all_stints.any(stint => stint.binder == binder and stint.from <= time < stint.until)
+      }
+    }
+  }
+}
+
+test "nobody goes home with a press half loaded" {
+  for stint in all_stints {
+    if stint.press is not none { expect stint.from / 96 == stint.until / 96 }
+  }
+}
