@@ -1,6 +1,6 @@
 // One job's way through the shop.
 import ./calendar { Quarters, Time }
-import ./craft { Binder, Press, Step, Ticket }
+import ./craft { Binder, Press, Step, Task, Ticket }
 import ./hours { Activity, Hours }
 import ./paste { Air, Paste }
 import ./track { Track }
@@ -12,6 +12,16 @@ pub type Stage =
   | dry(Press, since: Time)
   | coming_out(Binder, Press, dry_since: Time)
   | gone(Time)
+
+// Something for a binder to do.
+pub type Work = task(Task) | emptying(Press)
+
+pub fn Work.suits(self, binder: Binder) -> Bool {
+  match self {
+    :task(kind) => craft.can_do(binder, kind)
+    :emptying(_) => true
+  }
+}
 
 // Why something can't have happened.
 pub type Impossible =
@@ -39,6 +49,14 @@ pub fn Job.new(take ticket: Ticket, now: Time) -> Job {
 // The step that's under way or waiting to begin. It lasts until the book is dry and out of its
 // press.
 pub fn Job.step(self) -> read Step { @ticket.steps[@step_index] }
+
+// What a binder is doing to the job, or has to do before it can go on.
+pub fn Job.work(self) -> Work {
+  match @stage {
+    :dry(press, _) | :coming_out(_, press, _) => :emptying(press)
+    else => :task(@step().task)
+  }
+}
 
 pub fn Job.binder(self) -> Binder? {
   match @stage {

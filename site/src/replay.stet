@@ -1,11 +1,13 @@
 // Replays a log of events. All that the page shows comes from one Snapshot, which is built afresh
 // from the start of the log for each moment, so it can't matter how that moment was reached.
 import ./calendar { Time }
+import ./hold_ups { HoldUp }
+import ./job { Job }
 import ./shop { Event, Shop }
 
 pub data Entry { at: Time, event: Event }
 
-pub type Snapshot { pub readonly shop: Shop }
+pub type Snapshot { pub readonly shop: Shop, pub readonly hold_ups: List<HoldUp> = [] }
 
 // The log needn't be in order of time. Entries with the same time happen in the order they're
 // listed.
@@ -25,6 +27,10 @@ pub proof fn nothing_later_leaks_in(log: [Entry], other: [Entry], now: Time) {
   }
 }
 
+pub fn Snapshot.worst_hold_up(self, subject: Job) -> HoldUp? {
+  hold_ups.worst(@hold_ups, subject.ticket.number, subject.ticket.due)
+}
+
 fn play(past: [Entry], now: Time) -> Snapshot {
   var snapshot = Snapshot { shop: Shop() }
   for entry in past.sorted_by(each => each.at) {
@@ -33,6 +39,9 @@ fn play(past: [Entry], now: Time) -> Snapshot {
   }
 
   snapshot.run_until(now)
+
+  // A job that gets stuck at this very moment has lost nothing yet, but its hold-up has begun.
+  hold_ups.record(edit snapshot.hold_ups, snapshot.shop, 0)
   snapshot
 }
 
@@ -43,5 +52,8 @@ fn Snapshot.apply(edit self, event: Event) {
 fn Snapshot.run_until(edit self, time: Time) {
   claim @shop.now == max(old @shop.now, time)
 
-  while @shop.now < time { @shop.pass_quarter() }
+  while @shop.now < time {
+    hold_ups.record(edit @hold_ups, @shop, 1)
+    @shop.pass_quarter()
+  }
 }

@@ -1,7 +1,7 @@
 // The shop at one moment. Only two things change it: an event, and a quarter of an hour going by.
 import ./calendar { Time }
 import ./craft { Binder, JobNumber, Press, Ticket }
-import ./hours { Hours }
+import ./hours { Activity, Hours }
 import ./job { Impossible, Job }
 import ./paste { Air }
 import ./waiting
@@ -42,6 +42,12 @@ pub fn Shop.hours(self) -> Hours {
   var counted = Hours {}
   for each in @jobs { counted.add(each.history) }
   counted
+}
+
+// Returns none unless the job is losing time that could be avoided.
+pub fn Shop.cause_of_delay(self, subject: Job) -> Activity? {
+  activity = try waiting.activity(subject, @jobs, @now)
+  if activity.is_avoidable() { activity } else { none }
 }
 
 pub fn Shop.apply(edit self, event: Event) {

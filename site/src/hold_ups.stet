@@ -1,0 +1,89 @@
+// Each time that a job got stuck, and what was in its way.
+import ./calendar { Quarters, Time }
+import ./craft { Binder, JobNumber, Press }
+import ./hours { Activity }
+import ./job { Job, Work }
+import ./paste { Air }
+import ./shop { Shop }
+import ./waiting
+
+pub type Blocker =
+  | dry_book(Press, title: Text, since: Time)
+  | wet_book(Press, title: Text, air: Air)
+  | loading(Press, title: Text)
+  | busy(Binder, title: Text, work: Work)
+
+// A wait for one step with one cause. It runs on across a night, though only the hours when the
+// shop is open are `lost`. `blockers` are what was in the way when it began.
+pub data HoldUp {
+  job: JobNumber,
+  step_index: Size,
+  work: Work,
+  cause: Activity,
+  from: Time,
+  lost: Quarters,
+  blockers: List<Blocker>,
+}
+
+// Adds `elapsed` to the hold-up of each job that's stuck now, beginning one where there's none.
+pub fn record(edit all: List<HoldUp>, bindery: Shop, elapsed: Quarters) {
+  for stuck in bindery.jobs {
+    cause = bindery.cause_of_delay(stuck) else continue
+    latest = all.find_last_where(earlier => earlier.job == stuck.ticket.number)
+    if latest is some(i) and all[i].goes_on(stuck, cause) {
+      all[i].lost += elapsed
+    } else {
+      all.push(HoldUp {
+        job: stuck.ticket.number,
+        step_index: stuck.step_index,
+        work: stuck.work(),
+        cause,
+        from: bindery.now,
+        lost: elapsed,
+        blockers: blockers(bindery, stuck, cause),
+      })
+    }
+  }
+}
+
+fn HoldUp.goes_on(self, stuck: Job, cause: Activity) -> Bool {
+  @step_index == stuck.step_index and @work == stuck.work() and @cause == cause
+}
+
+// Where a job got stuck. A hold-up that began once it was already due can't be why it was late.
+pub fn worst(all: [HoldUp], number: JobNumber, due: Time) -> HoldUp? {
+  claim (result is none) == every other in all { other.job != number or other.from >= due }
+  claim if result is some(found) { all.has(found) and found.job == number and found.from < due }
+  claim if result is some(found) {
+    every other in all {
+      if other.job == number and other.from < due { other.lost <= found.lost }
+    }
+  }
+
+  all.filter(each => each.job == number and each.from < due).min_by(each => (-each.lost, each.from))
+}
+
+pub fn blockers(bindery: Shop, stuck: Job, cause: Activity) -> List<Blocker> {
+  if cause == :no_binder {
+    able = Binder.all.filter(binder => stuck.work().suits(binder))
+    able.filter_map(binder => busy_binder(bindery, binder))
+  } else {
+    stuck.step().presses.filter_map(press => full_press(bindery, press))
+  }
+}
+
+fn busy_binder(bindery: Shop, binder: Binder) -> Blocker? {
+  other = try waiting.in_hands_of(bindery.jobs, binder)
+  :busy(binder, other.ticket.title, other.work())
+}
+
+fn full_press(bindery: Shop, press: Press) -> Blocker? {
+  other = try waiting.in_press(bindery.jobs, press)
+  title = other.ticket.title
+  if other.dry_since() is some(since) { return :dry_book(press, title, since) }
+  if other.stage is :drying(_, _) {
+    :wet_book(press, title, bindery.air)
+  } else {
+    :loading(press, title)
+  }
+}
