@@ -21,6 +21,9 @@ const weekdays: List<Text> = [
 pub const start: Time = november(2, 8)
 pub const end: Time = november(13, 17)
 
+pub const working_day: Quarters = closing - opening
+pub const openings: List<Time> = List.filled_by(14, days => start + days * day).filter(is_open)
+
 pub fn november(date: Int, hours: Int, minutes: Int = 0) -> Time {
   (date - first_date) * day + hours * hour + minutes / 15
 }
@@ -29,10 +32,6 @@ pub fn november(date: Int, hours: Int, minutes: Int = 0) -> Time {
 pub fn is_open(time: Time) -> Bool {
   day_of_week(time) < 5 and opening <= time_of_day(time) < closing
 }
-
-pub fn since_opening(time: Time) -> Quarters { time_of_day(time) - opening }
-
-pub fn until_closing(time: Time) -> Quarters { closing - time_of_day(time) }
 
 fn time_of_day(time: Time) -> Quarters { time.floor_mod(day) }
 

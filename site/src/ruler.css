@@ -1,0 +1,17 @@
+.stretch { position: absolute; }
+
+.days { position: absolute; inset: 0; background: var(--night); container-type: inline-size; }
+
+.day {
+  inset-block: 0;
+  padding-top: 0.2rem;
+  background: var(--sheet);
+  color: var(--muted-foreground);
+  font-size: 0.72rem;
+  text-align: center;
+  white-space: nowrap;
+}
+
+@container (width < 40rem) {
+  .weekday { display: none; }
+}

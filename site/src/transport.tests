@@ -1,0 +1,56 @@
+import test_tabs { css, open_tab, wait }
+import ./browsing { clock, open_at, scrub }
+
+with test_tabs
+
+test "the clock says whether the shop is open and the air is damp" {
+  tab = open_at(9, 10, minutes: 45)
+  expect clock(tab) == "Monday 9 November 10:45"
+  expect tab.texts(css(".conditions span")) == ["Shop open", "Fair air"]
+  scrub(tab, 9, 17)
+  expect tab.texts(css(".conditions span")) == ["Shop shut", "Damp air"]
+}
+
+test "the replay plays at the chosen speed, and stays where it's paused" {
+  tab = open_tab("/")
+  tab.click("Replay the fortnight")
+  wait(2100ms)
+  tab.click("Pause")
+  wait(5s)
+  expect clock(tab) == "Monday 2 November 11:00"
+  tab.type("Speed", "Slow")
+  tab.click("Play")
+  wait(2100ms)
+  expect clock(tab) == "Monday 2 November 12:00"
+}
+
+test "scrubbing while it plays pauses it there" {
+  tab = open_at(2, 8)
+  tab.click("Play")
+  wait(1s)
+  scrub(tab, 4, 12)
+  wait(2s)
+  expect clock(tab) == "Wednesday 4 November 12:00" and tab.is_visible("Play")
+}
+
+test "it stops at the end, and Play then begins again" {
+  tab = open_at(13, 16)
+  tab.click("Play")
+  wait(3s)
+  expect clock(tab) == "Friday 13 November 17:00"
+  tab.click("Play")
+  wait(750ms)
+  expect clock(tab) == "Monday 2 November 09:00"
+}
+
+test "the buttons step by an hour, and never leave the fortnight" {
+  tab = open_tab("/")
+  tab.click("Go to the end")
+  tab.click("Forward an hour")
+  tab.click("Back an hour")
+  expect clock(tab) == "Friday 13 November 16:00"
+  tab.click("Go to the start")
+  tab.click("Back an hour")
+  tab.click("Forward an hour")
+  expect clock(tab) == "Monday 2 November 09:00"
+}
