@@ -17,6 +17,13 @@
   --damp-text: light-dark(#1d6680, #86c5dc);
   --late-text: light-dark(#a3271d, #f2907f);
 
+  --handwork: light-dark(#34425a, #a3b4d4);
+  --drying: light-dark(#6fa39a, #4f9488);
+  --dry-book: light-dark(#b02e22, #e05747);
+  --full-press: light-dark(#e08e72, #b9765f);
+  --no-binder: light-dark(#dcae3c, #cfa339);
+  --shut: light-dark(#d8d1c2, #4d473f);
+
   --gutter: 10.5rem;
   --margin-column: 23rem;
   --column-gap: 2rem;
@@ -29,3 +36,24 @@ body { font-variant-numeric: lining-nums tabular-nums; }
 .masthead { display: flex; flex-wrap: wrap; gap: 0.5rem; align-items: center; padding-block: 0.8rem; }
 .masthead h1 { margin: 0 0.75rem 0 0; font-size: 1.7rem; font-weight: 400; letter-spacing: 0; }
 .masthead p { flex: 1 1 20rem; margin: 0; color: var(--muted-foreground); }
+
+.spread { display: grid; grid-template-columns: minmax(0, 1fr) var(--margin-column); gap: var(--column-gap); align-items: start; }
+.spread > main { display: grid; grid-template-columns: minmax(0, 1fr); gap: 1.25rem; padding-top: 1rem; }
+
+h2 {
+  margin: 0;
+  padding-bottom: 0.3rem;
+  border-bottom: 3px double var(--rule);
+  font: 700 0.72rem/1.3 var(--font-sans);
+  letter-spacing: 0.09em;
+  text-transform: uppercase;
+}
+
+/* A job's title. */
+cite { font: italic 1.12em/1.2 var(--font-heading); }
+
+.late { color: var(--late-text); }
+
+@media (width < 68rem) {
+  .spread { grid-template-columns: minmax(0, 1fr); gap: 0; }
+}

@@ -1,6 +1,7 @@
 import icons { Icon }
 import widgets/tooltips
 import ./playhead
+import ./presses { Presses }
 import ./transport { Transport }
 
 view Page() {
@@ -15,6 +16,11 @@ view Page() {
       </button>
     </header>
     <Transport snapshot={playhead.snapshot}/>
+    <div class="spread">
+      <main>
+        <Presses bindery={playhead.snapshot.shop}/>
+      </main>
+    </div>
     <tooltips.Tooltips/>
   </div>
 }

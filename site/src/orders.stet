@@ -75,7 +75,7 @@ pub const all: List<Order> = [
     number: 108,
     title: "Law Reports",
     arrives: november(5, 10),
-    due: november(13, 12),
+    due: november(13, 9),
     description: "Six volumes in buckram, for Pell & Varley",
     steps: [sew(40), glue(6), back(14), make_case(19), case_in(13), letter(12)],
   },
@@ -91,7 +91,7 @@ pub const all: List<Order> = [
     number: 110,
     title: "Kitchen Notebook",
     arrives: november(9, 9),
-    due: november(13, 12),
+    due: november(13, 10),
     description: "Mended and recased, for Mr Baptiste",
     steps: [mend(17), sew(10), make_case(7), case_in(5)],
   },
@@ -121,7 +121,7 @@ pub const all: List<Order> = [
   },
   Order {
     number: 114,
-    title: "Visitors' Book",
+    title: "Visitors’ Book",
     arrives: november(12, 11),
     due: november(19, 12),
     description: "One in quarter cloth, for the lifeboat station",

@@ -8,7 +8,8 @@ pub table Air | takes_away: Int {
 }
 
 // `usual` is how long this paste takes in fair air, and `elapsed` is how long it has had.
-pub data Paste { usual: Quarters, elapsed: Quarters, moisture: Int } where moisture > 0
+pub data Paste { usual: Quarters, elapsed: Quarters, moisture: Int }
+  where usual > 0 and moisture > 0
 
 // Returns none if there's nothing to dry.
 pub fn fresh(usual: Quarters) -> Paste? {
@@ -39,3 +40,7 @@ pub fn Paste.after_a_quarter(self, air: Air) -> Paste? {
 
 // Whether this paste would already be dry, but for the damp.
 pub fn Paste.is_stretched(self) -> Bool { @elapsed >= @usual }
+
+pub fn Paste.percent_dry(self) -> Int {
+  100 - (100 * @moisture).ceil_div(@usual * Air.fair.takes_away)
+}

@@ -13,6 +13,8 @@ pub type Event =
   | finished(JobNumber)
   | air_turned(Air)
 
+pub type PressUse = empty | loading | drying | dry
+
 pub type Shop { pub readonly now: Time, pub readonly air: Air, pub readonly jobs: List<Job> }
   // Every job's time is counted up to now, or up to when it left.
   claim every each in @jobs { each.history.until == (each.left_at() else @now) }
@@ -48,6 +50,23 @@ pub fn Shop.hours(self) -> Hours {
 pub fn Shop.cause_of_delay(self, subject: Job) -> Activity? {
   activity = try waiting.activity(subject, @jobs, @now)
   if activity.is_avoidable() { activity } else { none }
+}
+
+pub fn Shop.use_of(self, press: Press) -> PressUse {
+  book = waiting.in_press(@jobs, press) else return :empty
+  match book.stage {
+    :in_hand(_, _) => :loading
+    :drying(_, _) => :drying
+    else => :dry
+  }
+}
+
+// The jobs that have stalled for want of a press, and could use this one.
+pub fn Shop.queue_for(self, press: Press) -> List<Job> {
+  @jobs.filter(
+    each => @cause_of_delay(each) is some(:dry_book | :full_press)
+      and each.step().presses.has(press)
+  )
 }
 
 pub fn Shop.apply(edit self, event: Event) {

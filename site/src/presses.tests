@@ -1,0 +1,38 @@
+import test_tabs { css }
+import ./browsing { open_at }
+
+with test_tabs
+
+test "the presses are empty when the fortnight begins" {
+  expect open_at(2, 8).texts(css(".press p")) == ["Empty", "Empty", "Empty"]
+}
+
+test "a press that's being loaded names its binder, and only the job that wants that press" {
+  tab = open_at(4, 15)
+  expect tab.texts(css(".lying p"))
+    == ["Choir Hymnals", "Ivy is gluing", "Then 2 h to dry in fair air", "Holding up Wedding Album"]
+  expect tab.texts(css(".nipping p"))
+    == ["Harbour Logs", "Tomas is casing in", "Then 18 h to dry in fair air"]
+  expect tab.count(css(".standing .holds-empty")) == 1
+}
+
+// The album went in at 12:30 on Monday, and its 18 hours take 36 in the damp. It has had 24.
+test "a press shows the drying that remains in the air as it is" {
+  tab = open_at(10, 12, minutes: 30)
+  expect tab.texts(css(".nipping p")) == [
+    "Wedding Album",
+    "12 h of drying left",
+    "Dry Wed 11, 00:30 if the air stays damp",
+    "Holding up Choir Hymnals",
+  ]
+  expect tab.attribute(css(".nipping .gauge"), "aria-valuenow") == "66"
+  expect tab.count(css(".nipping .holds-drying")) == 1
+}
+
+// The hymnals went in at 11:15 on Thursday, so they were dry at 05:15.
+test "a dry book is shown holding its press until it's out" {
+  expect open_at(13, 11).texts(css(".nipping.dry p"))
+    == ["Choir Hymnals", "Dry for 5¾ h", "Nobody has taken it out", "Holding up Kitchen Notebook"]
+  expect open_at(13, 12).texts(css(".nipping.dry p"))[2] == "Ruth is taking it out"
+  expect open_at(13, 5, minutes: 15).texts(css(".nipping.dry strong")) == ["Just dry"]
+}
