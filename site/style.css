@@ -52,6 +52,24 @@ h2 {
 /* A job's title. */
 cite { font: italic 1.12em/1.2 var(--font-heading); }
 
+/* Each heading has one fill, wherever it's drawn. */
+.is-handwork { --fill: var(--handwork); }
+.is-drying { --fill: var(--drying); }
+.is-damp { --fill: repeating-linear-gradient(135deg, var(--drying) 0 2px, var(--sheet) 2px 3.5px); }
+.is-dry_book { --fill: var(--dry-book); }
+.is-full_press { --fill: var(--full-press); }
+.is-no_binder { --fill: var(--no-binder); }
+.is-shut { --fill: var(--shut); }
+
+.keyed::before {
+  content: "";
+  display: inline-block;
+  width: 0.75em;
+  height: 0.75em;
+  margin-right: 0.45em;
+  background: var(--fill);
+}
+
 .late { color: var(--late-text); }
 
 @media (width < 68rem) {

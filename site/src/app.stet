@@ -1,5 +1,6 @@
 import icons { Icon }
 import widgets/tooltips
+import ./benches { Benches }
 import ./playhead
 import ./presses { Presses }
 import ./transport { Transport }
@@ -19,6 +20,7 @@ view Page() {
     <div class="spread">
       <main>
         <Presses bindery={playhead.snapshot.shop}/>
+        <Benches bindery={playhead.snapshot.shop}/>
       </main>
     </div>
     <tooltips.Tooltips/>

@@ -1,0 +1,35 @@
+import test_tabs { css }
+import ./browsing { open_at }
+
+with test_tabs
+
+test "everyone is busy, and three jobs are stuck all the same" {
+  tab = open_at(13, 11)
+  expect tab.texts(css(".benches dd")) == [
+    "making the case for Council Minutes",
+    "making the case for Field Sketchbooks",
+    "sewing Bee Journals",
+    "empty",
+  ]
+  expect tab.texts(css(".stuck li > span")) == [
+    "Choir Hymnals waits to come out",
+    "Law Reports waits to come out",
+    "Kitchen Notebook waits for casing in",
+  ]
+  expect tab.texts(css(".stuck small"))
+    == ["No binder free", "No binder free", "Press held by a dry book"]
+}
+
+// The notebook's case was made by 12:15, and its hour takes two in the damp.
+test "the rack shows the drying that needs no press" {
+  expect open_at(10, 13).texts(css(".rack")) == ["Kitchen Notebook, 1¼ h left"]
+}
+
+test "nothing is stuck at night, or when every job is in hand or drying" {
+  night = open_at(12, 22)
+  expect night.texts(css(".benches dd"))[..3] == ["gone home", "gone home", "gone home"]
+  expect night.count(css(".stuck li")) == 0 and night.has_text(css(".stuck"), "The shop is shut.")
+  morning = open_at(2, 11, minutes: 45)
+  expect morning.texts(css(".benches dd"))[2] == "free"
+  expect morning.is_visible("Nothing. Every job is in hand or drying.")
+}
