@@ -37,8 +37,26 @@ body { font-variant-numeric: lining-nums tabular-nums; }
 .masthead h1 { margin: 0 0.75rem 0 0; font-size: 1.7rem; font-weight: 400; letter-spacing: 0; }
 .masthead p { flex: 1 1 20rem; margin: 0; color: var(--muted-foreground); }
 
-.spread { display: grid; grid-template-columns: minmax(0, 1fr) var(--margin-column); gap: var(--column-gap); align-items: start; }
-.spread > main { display: grid; grid-template-columns: minmax(0, 1fr); gap: 1.25rem; padding-top: 1rem; }
+.spread {
+  display: grid;
+  grid-template: auto 1fr / minmax(0, 1fr) var(--margin-column);
+  gap: 0.5rem var(--column-gap);
+  align-items: start;
+  padding-top: 1rem;
+}
+.floor, .margin { display: grid; grid-template-columns: minmax(0, 1fr); gap: 1rem; }
+
+@media (width >= 68rem) {
+  .margin {
+    position: sticky;
+    top: 5.75rem;
+    grid-area: 1 / 2 / span 2;
+    max-height: calc(100dvh - 6rem);
+    margin: -0.25rem -0.5rem;
+    padding: 0.25rem 0.5rem;
+    overflow-y: auto;
+  }
+}
 
 h2 {
   margin: 0;
@@ -73,5 +91,5 @@ cite { font: italic 1.12em/1.2 var(--font-heading); }
 .late { color: var(--late-text); }
 
 @media (width < 68rem) {
-  .spread { grid-template-columns: minmax(0, 1fr); gap: 0; }
+  .spread { grid-template-columns: minmax(0, 1fr); gap: 1.5rem; }
 }

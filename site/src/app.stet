@@ -1,6 +1,7 @@
 import icons { Icon }
 import widgets/tooltips
 import ./benches { Benches }
+import ./overview { Overview }
 import ./playhead
 import ./presses { Presses }
 import ./transport { Transport }
@@ -17,12 +18,15 @@ view Page() {
       </button>
     </header>
     <Transport snapshot={playhead.snapshot}/>
-    <div class="spread">
-      <main>
+    <main class="spread">
+      <div class="floor">
         <Presses bindery={playhead.snapshot.shop}/>
         <Benches bindery={playhead.snapshot.shop}/>
-      </main>
-    </div>
+      </div>
+      <div class="margin">
+        <Overview bindery={playhead.snapshot.shop}/>
+      </div>
+    </main>
     <tooltips.Tooltips/>
   </div>
 }
