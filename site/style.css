@@ -44,7 +44,7 @@ body { font-variant-numeric: lining-nums tabular-nums; }
   align-items: start;
   padding-top: 1rem;
 }
-.floor, .margin { display: grid; grid-template-columns: minmax(0, 1fr); gap: 1rem; }
+.floor, .margin { display: grid; grid-template-columns: minmax(0, 1fr); gap: 1rem; outline: none; }
 
 @media (width >= 68rem) {
   .margin {

@@ -1,6 +1,9 @@
 import icons { Icon }
 import widgets/tooltips
 import ./benches { Benches }
+import ./choice
+import ./job_sheet { JobSheet }
+import ./late_jobs { LateJobs }
 import ./overview { Overview }
 import ./playhead
 import ./presses { Presses }
@@ -23,8 +26,13 @@ view Page() {
         <Presses bindery={playhead.snapshot.shop}/>
         <Benches bindery={playhead.snapshot.shop}/>
       </div>
-      <div class="margin">
-        <Overview bindery={playhead.snapshot.shop}/>
+      <div class="margin" tabindex="-1">
+        if choice.chosen is some(chosen) {
+          <JobSheet chosen={chosen} snapshot={playhead.snapshot}/>
+        } else {
+          <LateJobs bindery={playhead.snapshot.shop}/>
+          <Overview bindery={playhead.snapshot.shop}/>
+        }
       </div>
     </main>
     <tooltips.Tooltips/>

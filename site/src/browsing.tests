@@ -14,3 +14,5 @@ pub fn open_at(date: Int, hours: Int, minutes: Int = 0) -> BrowserTab {
 }
 
 pub fn clock(tab: BrowserTab) -> Text { tab.texts(css(".clock .date, .clock .time")).join(" ") }
+
+pub fn choose_late(tab: BrowserTab, title: Str) { tab.click(css(".late-job cite", text: title)) }

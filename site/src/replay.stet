@@ -27,6 +27,14 @@ pub proof fn nothing_later_leaks_in(log: [Entry], other: [Entry], now: Time) {
   }
 }
 
+pub fn Snapshot.hold_ups_of(self, subject: Job) -> List<HoldUp> {
+  @hold_ups.filter(each => each.job == subject.ticket.number)
+}
+
+pub fn Snapshot.current_hold_up(self, subject: Job) -> HoldUp? {
+  if @shop.cause_of_delay(subject) is none { none } else { @hold_ups_of(subject).last() }
+}
+
 pub fn Snapshot.worst_hold_up(self, subject: Job) -> HoldUp? {
   hold_ups.worst(@hold_ups, subject.ticket.number, subject.ticket.due)
 }

@@ -1,6 +1,6 @@
 .stretch { position: absolute; }
 
-.days { position: absolute; inset: 0; background: var(--night); container-type: inline-size; }
+.days { position: absolute; inset: 0; background: var(--night); }
 
 .day {
   inset-block: 0;
@@ -12,6 +12,6 @@
   white-space: nowrap;
 }
 
-@container (width < 40rem) {
+@media (width < 44rem), (68rem <= width < 78rem) {
   .weekday { display: none; }
 }

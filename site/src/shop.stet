@@ -46,6 +46,10 @@ pub fn Shop.hours(self) -> Hours {
   counted
 }
 
+pub fn Shop.late_jobs(self) -> List<Job> {
+  @jobs.filter(each => each.lateness(@now) > 0).sorted_by(each => -each.lateness(@now))
+}
+
 // Returns none unless the job is losing time that could be avoided.
 pub fn Shop.cause_of_delay(self, subject: Job) -> Activity? {
   activity = try waiting.activity(subject, @jobs, @now)

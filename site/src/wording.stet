@@ -1,6 +1,8 @@
 // How the page puts things into words.
+import ./calendar { Time, hours_text, time_text }
+import ./hold_ups { Blocker }
 import ./hours { Activity }
-import ./job { Work }
+import ./job { Job, Work }
 
 pub table heading(activity: Activity) -> Str {
   :handwork   => "Handwork"
@@ -25,5 +27,25 @@ pub fn awaited(work: Work) -> Text {
   match work {
     :task(kind) => "for {kind.noun}"
     :emptying(_) => "to come out"
+  }
+}
+
+pub fn blocker(in_the_way: Blocker) -> Text {
+  match in_the_way {
+    :dry_book(press, title, since) =>
+      "{title} was still in the {press.label}, though dry since {time_text(since)}."
+    :wet_book(press, title, air) => "{title} was drying in the {press.label}, in {air.name} air."
+    :loading(press, title) => "{title} was going into the {press.label}."
+    :busy(binder, title, work) => "{binder.label} was {doing(work)} {title}."
+  }
+}
+
+pub fn standing(subject: Job, now: Time) -> Text {
+  lateness = subject.lateness(now)
+  match (subject.left_at(), lateness > 0) {
+    (some(_), true) => "Left {hours_text(lateness)} late"
+    (some(_), false) => "Left on time"
+    (none, true) => "{hours_text(lateness)} overdue"
+    (none, false) => "In the shop"
   }
 }

@@ -1,0 +1,109 @@
+// One job as it stands at this moment: what's in its way, its hours, and its hold-ups so far.
+import icons { Icon }
+import ./calendar { Time, hours_text, time_text }
+import ./choice { Choice, Jump }
+import ./hold_ups { HoldUp }
+import ./job { Job }
+import ./playhead
+import ./replay { Snapshot }
+import ./split { Account }
+import ./wording
+
+pub view JobSheet(chosen: Choice, snapshot: Snapshot) {
+  <section>
+    <header>
+      <h2 id="job-sheet" tabindex="-1">"Job sheet"</h2>
+      if chosen.jump is not none {
+        <button class="ghost small" on.click={choice.go_back()}>
+          <Icon name={icons.arrow_left}/>"Back to the late jobs"
+        </button>
+      }
+      <button
+        class="ghost small icon"
+        aria-label="Close the sheet"
+        data-tip="Close, and stay at this moment"
+        on.click={choice.close()}
+      >
+        <Icon name={icons.x}/>
+      </button>
+    </header>
+    if snapshot.shop.find(chosen.number) is some(subject) {
+      <Label subject={subject} now={snapshot.shop.now}/>
+      if chosen.jump is some(jump) { <Bookmarks jump={jump}/> }
+      <Story subject={subject} snapshot={snapshot}/>
+    } else {
+      <p class="muted">"This job hasn’t come in yet."</p>
+    }
+  </section>
+}
+
+view Label(subject: Job, now: Time) {
+  <div class="label">
+    <h3><cite>{subject.ticket.title}</cite></h3>
+    <strong class.late={subject.lateness(now) > 0}>{wording.standing(subject, now)}</strong>
+  </div>
+  <p class="muted">{subject.ticket.description}</p>
+  <p class="muted dates">
+    "In {time_text(subject.arrived_at())} · Due {time_text(subject.ticket.due)}"
+    if subject.left_at() is some(time) { " · Out {time_text(time)}" }
+  </p>
+}
+
+view Bookmarks(jump: Jump) {
+  <div class="segmented bookmarks" role="group" aria-label="Go to">
+    for (label, time) in [
+      ("When it got stuck", jump.stuck_at),
+      ("When it was late", jump.chosen_at),
+    ]
+        key label {
+      <button aria-pressed={playhead.now == time} on.click={playhead.go_to(time)}>{label}</button>
+    }
+  </div>
+}
+
+view Story(subject: Job, snapshot: Snapshot) {
+  now = snapshot.shop.now
+
+  worst = if subject.lateness(now) > 0 { snapshot.worst_hold_up(subject) } else { none }
+
+  if worst is some(hold_up) { <Obstacle lead="Got stuck" hold_up={hold_up}/> }
+  if snapshot.current_hold_up(subject) is some(current) and worst != current {
+    <Obstacle lead="Stuck from" hold_up={current}/>
+  }
+
+  <h4>"Its hours up to {time_text(subject.left_at() else now)}"</h4>
+  <Account
+    counted={subject.hours()}
+    stay={subject.stay(now)}
+    stay_label={if subject.left_at() is none { "Stay so far" } else { "Whole stay" }}
+  />
+  <HoldUps all={snapshot.hold_ups_of(subject)}/>
+}
+
+view Obstacle(lead: Str, hold_up: HoldUp) {
+  <div class="obstacle is-{hold_up.cause.name}">
+    <strong>"{lead} {time_text(hold_up.from)}, waiting {wording.awaited(hold_up.work)}"</strong>
+    <p class="keyed">"{wording.heading(hold_up.cause)}:"</p>
+    <ul>
+      for i, blocker in hold_up.blockers key i { <li>{wording.blocker(blocker)}</li> }
+    </ul>
+  </div>
+}
+
+view HoldUps(all: List<HoldUp>) {
+  <h4>"Its hold-ups, in working hours lost"</h4>
+  if all.is_empty() { <p class="muted">"Nothing has held it up."</p> }
+  for hold_up in all key hold_up.from {
+    <button
+      class="plain hold-up"
+      data-tip={hold_up.blockers.map(wording.blocker).join(" ")}
+      on.click={playhead.go_to(hold_up.from)}
+    >
+      <span class="when">{time_text(hold_up.from)}</span>
+      <span class="keyed is-{hold_up.cause.name}">{wording.heading(hold_up.cause)}</span>
+      <span class="lost">
+        if hold_up.lost == 0 { "begins" } else { {hours_text(hold_up.lost)} }
+      </span>
+    </button>
+  }
+}

@@ -1,0 +1,100 @@
+import test_tabs { css, open_tab, wait }
+import ./browsing { choose_late, clock, open_at, scrub }
+
+with test_tabs
+
+test "the late jobs are listed with the most overdue first" {
+  tab = open_tab("/")
+  expect tab.texts(css(".late-job cite"))
+    == ["Choir Hymnals", "Wedding Album", "County Atlas", "Law Reports", "Kitchen Notebook"]
+  expect tab.texts(css(".late-job .late"))
+    == ["47 h overdue", "Left 39¾ h late", "Left 28¼ h late", "2 h overdue", "1 h overdue"]
+  expect tab.texts(css(".late-job small"))[1] == "12¾ h handwork · 43 h drying · 136 h delay"
+}
+
+test "a job isn't listed until its time has passed" {
+  tab = open_at(10, 12)
+  expect tab.is_visible("No job is late yet.")
+  scrub(tab, 10, 12, minutes: 15)
+  expect tab.texts(css(".late-job cite")) == ["County Atlas"]
+}
+
+test "choosing a late job goes to when it got stuck, with its hours up to then" {
+  tab = open_tab("/")
+  choose_late(tab, "Wedding Album")
+  expect clock(tab) == "Thursday 5 November 08:00"
+  expect tab.is_focused(css("#job-sheet"))
+  expect tab.texts(css(".obstacle strong, .obstacle li")) == [
+    "Stuck from Thu 5, 08:00, waiting for gluing",
+    "Choir Hymnals was still in the lying press, though dry since Wed 4, 18:15.",
+  ]
+  expect tab.texts(css(".head dd, .total dd")) == ["4 h", "0 h", "19 h", "23 h"]
+  expect tab.texts(css(".hold-up .lost")) == ["1¾ h", "2¼ h", "begins"]
+  expect tab.texts(css(".label strong, .dates"))
+    == ["In the shop", "In Wed 4, 09:00 · Due Tue 10, 17:00"]
+}
+
+// It was in from 09:00 on the 4th to 08:45 on the 12th. Its pastes usually take 2, 4, 1 and 18
+// hours, and the damp doubled the last. The shop was shut for 138 hours, and it was drying for 24½
+// of them.
+test "a late job's hours add up to its whole stay" {
+  tab = open_tab("/")
+  choose_late(tab, "Wedding Album")
+  tab.click("When it was late")
+  expect clock(tab) == "Friday 13 November 11:00"
+  expect tab.texts(css(".head dd, .total dd")) == ["12¾ h", "43 h", "136 h", "191¾ h"]
+  expect tab.texts(css(".part dd")) == ["25 h", "18 h", "8¼ h", "2¼ h", "12 h", "113½ h"]
+  expect tab.texts(css(".obstacle strong")) == ["Got stuck Thu 5, 08:00, waiting for gluing"]
+}
+
+test "wet books and busy binders are named too" {
+  tab = open_tab("/")
+  choose_late(tab, "Choir Hymnals")
+  expect clock(tab) == "Monday 9 November 15:45"
+  expect tab.texts(css(".obstacle li")) == [
+    "Wedding Album was drying in the nipping press, in damp air.",
+    "County Atlas was going into the standing press.",
+  ]
+
+  tab.click("Back to the late jobs")
+  choose_late(tab, "Law Reports")
+  expect clock(tab) == "Monday 9 November 15:00"
+  expect tab.texts(css(".obstacle li")) == [
+    "Ruth was mending Kitchen Notebook.",
+    "Tomas was putting leather on County Atlas.",
+    "Ivy was sewing Tide Poems.",
+  ]
+}
+
+test "each hold-up on the sheet leads to its own moment, and names what was in the way then" {
+  tab = open_tab("/")
+  choose_late(tab, "Wedding Album")
+  tab.click("When it was late")
+  tab.click(css(".hold-up .when", text: "Wed 11, 13:00"))
+  expect clock(tab) == "Wednesday 11 November 13:00"
+  expect tab.texts(css(".obstacle li")) == [
+    "Choir Hymnals was still in the lying press, though dry since Wed 4, 18:15.",
+    "Ruth was sewing Council Minutes.",
+  ]
+  tab.click("Close the sheet")
+  expect clock(tab) == "Wednesday 11 November 13:00" and tab.is_visible("Late jobs")
+}
+
+test "choosing while it plays stops the replay at the stuck moment" {
+  tab = open_tab("/")
+  tab.click("Play")
+  wait(500ms)
+  choose_late(tab, "County Atlas")
+  wait(2s)
+  expect clock(tab) == "Monday 9 November 08:00"
+}
+
+test "an open sheet shows nothing of a job before it came in" {
+  tab = open_tab("/")
+  choose_late(tab, "Wedding Album")
+  scrub(tab, 4, 8, minutes: 45)
+  expect tab.is_visible("This job hasn’t come in yet.")
+    and not tab.screen().contains("Wedding Album")
+  scrub(tab, 4, 9)
+  expect tab.texts(css(".label h3")) == ["Wedding Album"]
+}

@@ -1,0 +1,38 @@
+// The jobs that are late so far, with the most overdue first.
+import icons { Icon }
+import ./calendar { Time, hours_text }
+import ./choice
+import ./job { Job }
+import ./shop { Shop }
+import ./split { SplitBar }
+import ./wording
+
+pub view LateJobs(bindery: Shop) {
+  late = bindery.late_jobs()
+
+  <section class="late-jobs">
+    <h2>"Late jobs"</h2>
+    <p class="muted">
+      if late.is_empty() {
+        "No job is late yet."
+      } else {
+        "Choose one to go to the moment it got stuck."
+      }
+    </p>
+    for subject in late key subject.ticket.number { <LateJob subject={subject} now={bindery.now}/> }
+  </section>
+}
+
+view LateJob(subject: Job, now: Time) {
+  counted = subject.hours()
+
+  <button class="plain late-job" on.click={choice.choose(subject.ticket.number)}>
+    <cite>{subject.ticket.title}</cite>
+    <span class="late">{wording.standing(subject, now)} <Icon name={icons.chevron_right}/></span>
+    <span class="whole"><SplitBar counted={counted}/></span>
+    <small class="whole muted">
+      "{hours_text(counted.handwork)} handwork · {hours_text(counted.drying())} drying · "
+      "{hours_text(counted.delay())} delay"
+    </small>
+  </button>
+}
