@@ -31,7 +31,7 @@ view Page() {
           <JobSheet chosen={chosen} snapshot={playhead.snapshot}/>
         } else {
           <LateJobs bindery={playhead.snapshot.shop}/>
-          <Overview bindery={playhead.snapshot.shop}/>
+          <Overview snapshot={playhead.snapshot}/>
         }
       </div>
     </main>

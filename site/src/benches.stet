@@ -2,7 +2,7 @@
 import ./calendar { hours_text }
 import ./craft { Binder }
 import ./shop { Shop }
-import ./waiting
+import ./usage
 import ./wording
 
 pub view Benches(bindery: Shop) {
@@ -19,17 +19,13 @@ pub view Benches(bindery: Shop) {
 }
 
 view Bench(binder: Binder, bindery: Shop) {
-  in_hand = waiting.in_hands_of(bindery.jobs, binder)
-
   <div>
     <dt>"{binder.label} " <small>{binder.role}</small></dt>
     <dd>
-      if not calendar.is_open(bindery.now) {
-        <span class="muted">"gone home"</span>
-      } else if in_hand is some(book) {
-        "{wording.doing(book.work())} " <cite>{book.ticket.title}</cite>
-      } else {
-        <span class="muted">"free"</span>
+      match usage.shift_of(bindery, binder) {
+        :home => <span class="muted">"gone home"</span>
+        :free => <span class="muted">"free"</span>
+        :busy(work, title) => <span>"{wording.doing(work)} " <cite>{title}</cite></span>
       }
     </dd>
   </div>

@@ -1,14 +1,18 @@
 // The whole shop's hours so far.
 import ./calendar { hours_text }
-import ./shop { Shop }
+import ./replay { Snapshot }
 import ./split { Account }
 
-pub view Overview(bindery: Shop) {
+pub view Overview(snapshot: Snapshot) {
+  bindery = snapshot.shop
   counted = bindery.hours()
 
   <section class="shop-hours">
     <h2>"Where the hours have gone"</h2>
     <p class="finding">
+      if snapshot.usage.percent_busy() is some(percent) {
+        "The binders have been busy " <strong>"{percent}%"</strong> " of the time. "
+      }
       "Paste has needed " <strong>{hours_text(counted.drying())}</strong>
       ". Waiting for a press or a binder has cost "
       <strong class="late">{hours_text(counted.avoidable())}</strong> " of working time."

@@ -13,7 +13,7 @@ test "the shop's hours at 10:00 on the first Tuesday" {
   expect tab.texts(css(".head dd")) == ["31¾ h", "8 h", "81¼ h"]
   expect tab.texts(css(".part dd")) == ["8 h", "0 h", "2¼ h", "¼ h", "8¾ h", "70 h"]
   expect tab.texts(css(".total dd")) == ["121 h"]
-  expect tab.texts(css(".finding strong")) == ["8 h", "11¼ h"]
+  expect tab.texts(css(".finding strong")) == ["96%", "8 h", "11¼ h"]
 }
 
 test "no hours have been spent when the fortnight begins" {

@@ -4,10 +4,15 @@ import ./calendar { Time }
 import ./hold_ups { HoldUp }
 import ./job { Job }
 import ./shop { Event, Shop }
+import ./usage { Usage }
 
 pub data Entry { at: Time, event: Event }
 
-pub type Snapshot { pub readonly shop: Shop, pub readonly hold_ups: List<HoldUp> = [] }
+pub type Snapshot {
+  pub readonly shop: Shop,
+  pub readonly hold_ups: List<HoldUp> = [],
+  pub readonly usage: Usage = Usage(),
+}
 
 // The log needn't be in order of time. Entries with the same time happen in the order they're
 // listed.
@@ -62,6 +67,7 @@ fn Snapshot.run_until(edit self, time: Time) {
 
   while @shop.now < time {
     hold_ups.record(edit @hold_ups, @shop, 1)
+    @usage.add_quarter(@shop)
     @shop.pass_quarter()
   }
 }

@@ -5,7 +5,7 @@
   display: grid;
   grid-template-columns: var(--gutter) minmax(0, 1fr) calc(var(--margin-column) + var(--column-gap));
   align-items: center;
-  padding-block: 0.6rem;
+  padding-block: 0.5rem;
   border-block: 1px solid var(--ink);
   background: var(--background);
 }
@@ -16,7 +16,12 @@
 .conditions { display: grid; color: var(--muted-foreground); font-size: 0.72rem; line-height: 1.25; white-space: nowrap; }
 .damp { color: var(--damp-text); font-weight: 700; }
 
-.scrubber { position: relative; height: 3.4rem; outline: 1px solid var(--rule); }
+.scrubber { position: relative; height: 3.6rem; outline: 1px solid var(--rule); }
+
+.skyline { bottom: 0.8rem; background: color-mix(in srgb, var(--ink) 38%, var(--sheet)); }
+.damp-spell, .skyline-label { bottom: 0; overflow: hidden; font-size: 0.66rem; line-height: 0.8rem; text-indent: 0.25rem; white-space: nowrap; }
+.damp-spell { background: var(--damp-text); color: var(--sheet); }
+.skyline-label { position: absolute; color: var(--muted-foreground); }
 
 .scrubber input {
   appearance: none;
@@ -41,7 +46,7 @@
 .scrubber input::-webkit-slider-thumb {
   appearance: none;
   width: 16px;
-  height: calc(3.4rem + 8px);
+  height: calc(3.6rem + 8px);
   margin: 0;
   border: 0;
   border-radius: 0;

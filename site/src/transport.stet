@@ -6,6 +6,7 @@ import ./replay { Snapshot }
 import ./ruler
 import ./scale
 import ./shop { Shop }
+import ./usage { Usage }
 
 pub view Transport(snapshot: Snapshot) {
   <section class="transport" aria-label="Replay">
@@ -35,6 +36,7 @@ view Scrubber(snapshot: Snapshot) {
 
   <div class="scrubber">
     <ruler.Days/>
+    <Trouble used={snapshot.usage}/>
     <input
       type="range"
       aria-label="Moment"
@@ -45,6 +47,26 @@ view Scrubber(snapshot: Snapshot) {
       on.pointerdown={playhead.go_to(playhead.now)}
       on.input={playhead.go_to(scale.time_at(value))}
     />
+  </div>
+}
+
+// Behind the scrubber are the damp so far, and a skyline of how many jobs were stuck.
+view Trouble(used: Usage) {
+  <div aria-hidden="true">
+    for span in used.jobs_stuck.spans if span.state > 0 key span.from {
+      <ruler.Stretch
+        class="skyline"
+        from={span.from}
+        until={span.until}
+        style.height="{span.state * 5}px"
+      />
+    }
+    for span in used.air.spans if span.state == :damp key span.from {
+      <ruler.Stretch class="damp-spell" from={span.from} until={span.until}>
+        "damp spell"
+      </ruler.Stretch>
+    }
+    <span class="skyline-label">"jobs stuck"</span>
   </div>
 }
 
