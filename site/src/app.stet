@@ -7,6 +7,7 @@ import ./late_jobs { LateJobs }
 import ./overview { Overview }
 import ./playhead
 import ./presses { Presses }
+import ./timeline { Timeline }
 import ./transport { Transport }
 
 view Page() {
@@ -34,6 +35,7 @@ view Page() {
           <Overview snapshot={playhead.snapshot}/>
         }
       </div>
+      <section><Timeline snapshot={playhead.snapshot}/></section>
     </main>
     <tooltips.Tooltips/>
   </div>

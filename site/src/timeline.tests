@@ -1,0 +1,55 @@
+import test_tabs { css, open_tab }
+import ./browsing { clock, open_at, scrub }
+
+with test_tabs
+
+test "each lane has what its job, press or binder has done so far" {
+  tab = open_at(2, 15)
+  tips = [
+    "lane-102 .is-drying",
+    "lane-103 .is-no_binder",
+    "lane-lying .is-dry_book",
+    "lane-tomas .bar:nth-child(2)",
+  ].map(bar => tab.attribute(css(".{bar}"), "data-tip") else "")
+  expect tips == [
+    "Usual drying · 2 h from Mon 2, 11:45",
+    "No binder free · 1 h from Mon 2, 14:00",
+    "Lichen Thesis dry, but not taken out · ¼ h from Mon 2, 13:45",
+    "Tomas emptying the lying press of Lichen Thesis · ¼ h from Mon 2, 13:45",
+  ]
+  expect tab.count(css(".jobs .lane")) == 5 and tab.count(css(".lane-nipping .bar")) == 0
+}
+
+test "bars and due marks line up with the days, and a click goes to its moment" {
+  tab = open_tab("/")
+  tuesday = tab.bounding_box(css(".timeline .day:nth-child(7)"))
+
+  // The hymnals waited for a press all that day, and the album was due at the end of it.
+  stuck = css(".lane-105 .is-full_press[data-tip$='Tue 10, 08:00']")
+  bar = tab.bounding_box(stuck)
+  due = tab.bounding_box(css(".lane-106 .due"))
+  expect (bar.x - tuesday.x).abs() < 0.5 and (bar.width - tuesday.width).abs() < 0.5
+  expect (due.x + due.width / 2.0 - tuesday.x - tuesday.width).abs() < 0.5
+
+  tab.click(stuck)
+  expect clock(tab) == "Tuesday 10 November 12:30"
+}
+
+test "a job that isn't late opens its sheet, and the moment stays" {
+  tab = open_tab("/")
+  tab.click(css(".lane-109 button"))
+  expect clock(tab) == "Friday 13 November 11:00"
+  expect tab.texts(css(".label h3, .label strong, .total dd"))
+    == ["Tide Poems", "Left on time", "102¼ h"]
+  expect tab.count(css(".obstacle, .bookmarks")) == 0
+}
+
+test "choosing a late job twice keeps the way back" {
+  tab = open_tab("/")
+  scrub(tab, 12, 12)
+  tab.click(css(".lane-106 button"))
+  tab.click(css(".lane-106 button"))
+  expect clock(tab) == "Thursday 5 November 08:00"
+  tab.click("Back to the late jobs")
+  expect clock(tab) == "Thursday 12 November 12:00"
+}
