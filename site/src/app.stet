@@ -7,7 +7,7 @@ import ./late_jobs { LateJobs }
 import ./overview { Overview }
 import ./playhead
 import ./presses { Presses }
-import ./timeline { Timeline }
+import ./records { Records }
 import ./transport { Transport }
 
 view Page() {
@@ -35,7 +35,7 @@ view Page() {
           <Overview snapshot={playhead.snapshot}/>
         }
       </div>
-      <section><Timeline snapshot={playhead.snapshot}/></section>
+      <Records snapshot={playhead.snapshot}/>
     </main>
     <tooltips.Tooltips/>
   </div>

@@ -1,0 +1,32 @@
+// The records of the fortnight so far, each under its own tab.
+import widgets/tabs
+import ./ledger { Ledger }
+import ./replay { Snapshot }
+import ./timeline { Timeline }
+
+table Record | label: Str {
+  timeline   | "Timeline"
+  ledger     | "Ledger"
+}
+
+pub view Records(snapshot: Snapshot) {
+  var open = Record.timeline
+
+  <section>
+    <tabs.Tabs
+      id="records"
+      aria-label="Records"
+      items={Record.all}
+      selected={@open}
+      on.select={@open = value}
+    >
+      view label(record) { {record.label} }
+    </tabs.Tabs>
+    <tabs.Panel id="records" class="panel">
+      match @open {
+        :timeline => <Timeline snapshot={snapshot}/>
+        :ledger => <Ledger bindery={snapshot.shop}/>
+      }
+    </tabs.Panel>
+  </section>
+}
