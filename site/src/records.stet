@@ -1,5 +1,6 @@
 // The records of the fortnight so far, each under its own tab.
 import widgets/tabs
+import ./day_book { DayBook }
 import ./ledger { Ledger }
 import ./replay { Snapshot }
 import ./timeline { Timeline }
@@ -7,6 +8,7 @@ import ./timeline { Timeline }
 table Record | label: Str {
   timeline   | "Timeline"
   ledger     | "Ledger"
+  day_book   | "Day book"
 }
 
 pub view Records(snapshot: Snapshot) {
@@ -26,6 +28,7 @@ pub view Records(snapshot: Snapshot) {
       match @open {
         :timeline => <Timeline snapshot={snapshot}/>
         :ledger => <Ledger bindery={snapshot.shop}/>
+        :day_book => <DayBook written={snapshot.day_book()}/>
       }
     </tabs.Panel>
   </section>

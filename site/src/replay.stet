@@ -3,6 +3,7 @@
 import ./calendar { Time }
 import ./hold_ups { HoldUp }
 import ./job { Job }
+import ./notes { Note }
 import ./shop { Event, Shop }
 import ./usage { Usage }
 
@@ -12,6 +13,7 @@ pub type Snapshot {
   pub readonly shop: Shop,
   pub readonly hold_ups: List<HoldUp> = [],
   pub readonly usage: Usage = Usage(),
+  written: List<Note> = [],
 }
 
 // The log needn't be in order of time. Entries with the same time happen in the order they're
@@ -30,6 +32,10 @@ pub proof fn nothing_later_leaks_in(log: [Entry], other: [Entry], now: Time) {
   claim if at(log, now) returns shown and at(other, now) returns also_shown {
     identical(shown, also_shown)
   }
+}
+
+pub fn Snapshot.day_book(self) -> List<Note> {
+  (@written + @shop.jobs.filter_map(notes.of_leaving)).sorted_by(note => note.at)
 }
 
 pub fn Snapshot.hold_ups_of(self, subject: Job) -> List<HoldUp> {
@@ -59,6 +65,7 @@ fn play(past: [Entry], now: Time) -> Snapshot {
 }
 
 fn Snapshot.apply(edit self, event: Event) {
+  @written.push(notes.of_event(event, @shop))
   @shop.apply(event) catch _ { panic("the log has an event that can't have happened") }
 }
 
