@@ -1,42 +1,61 @@
 import icons { Icon }
+import widgets/shortcuts
 import widgets/tooltips
 import ./benches { Benches }
 import ./choice
+import ./help { Help }
 import ./job_sheet { JobSheet }
+import ./keys
 import ./late_jobs { LateJobs }
 import ./overview { Overview }
 import ./playhead
 import ./presses { Presses }
 import ./records { Records }
+import ./replay { Snapshot }
 import ./transport { Transport }
 
 view Page() {
-  <div class="page">
-    <header class="masthead">
-      <h1>"Bindery Press Replay"</h1>
-      <p>
-        "Three binders, three presses, two invented weeks. Everyone is busy, so why are jobs late?"
-      </p>
-      <button on.click={playhead.play_from_start()}>
-        <Icon name={icons.rotate_ccw}/>"Replay the fortnight"
-      </button>
-    </header>
+  var listener = shortcuts.Listener()
+
+  <div
+    class="page"
+    on.keydown={if @listener.press(event, keys.commands) is some(wanted) { keys.run(wanted) }}
+  >
+    <Masthead/>
     <Transport snapshot={playhead.snapshot}/>
-    <main class="spread">
-      <div class="floor">
-        <Presses bindery={playhead.snapshot.shop}/>
-        <Benches bindery={playhead.snapshot.shop}/>
-      </div>
-      <div class="margin" tabindex="-1">
-        if choice.chosen is some(chosen) {
-          <JobSheet chosen={chosen} snapshot={playhead.snapshot}/>
-        } else {
-          <LateJobs bindery={playhead.snapshot.shop}/>
-          <Overview snapshot={playhead.snapshot}/>
-        }
-      </div>
-      <Records snapshot={playhead.snapshot}/>
-    </main>
+    <Dashboard snapshot={playhead.snapshot}/>
     <tooltips.Tooltips/>
   </div>
+}
+
+view Masthead() {
+  var shows_help = false
+
+  <header class="masthead">
+    <h1>"Bindery Press Replay"</h1>
+    <p>"Two invented weeks in a hand bindery. Everyone is busy, so why are jobs late?"</p>
+    <button on.click={playhead.play_from_start()}>
+      <Icon name={icons.rotate_ccw}/>"Replay the fortnight"
+    </button>
+    <button class="ghost" on.click={@shows_help = true}>"How it’s counted"</button>
+  </header>
+  if @shows_help { <Help on.close={@shows_help = false}/> }
+}
+
+view Dashboard(snapshot: Snapshot) {
+  <main class="spread">
+    <div class="floor">
+      <Presses bindery={snapshot.shop}/>
+      <Benches bindery={snapshot.shop}/>
+    </div>
+    <div class="margin" tabindex="-1">
+      if choice.chosen is some(chosen) {
+        <JobSheet chosen={chosen} snapshot={snapshot}/>
+      } else {
+        <LateJobs bindery={snapshot.shop}/>
+        <Overview snapshot={snapshot}/>
+      }
+    </div>
+    <Records snapshot={snapshot}/>
+  </main>
 }
