@@ -1,0 +1,98 @@
+// The brief's two rules, checked on what the page really shows.
+import test_tabs { BrowserTab, css, open_tab, wait }
+import ./browsing { choose_late, clock, open_at, scrub }
+
+with test_tabs
+
+// Reads a figure such as "12¾ h" as a number of quarters.
+fn quarters(figure: Str) -> Int {
+  number = figure.strip_suffix(" h") else panic("that isn't a number of hours")
+  for i, fraction in ["¼", "½", "¾"] {
+    if number.strip_suffix(fraction) is some(whole) { return quarters("0{whole} h") + i + 1 }
+  }
+
+  4 * (number.to_int() else panic("that isn't a number of hours"))
+}
+
+fn everything_shown(tab: BrowserTab) -> List<Text> {
+  ["Ledger", "Day book", "Timeline"].map(record => {
+    tab.click(record)
+    "{tab.screen()} {tab.count(css(".bar"))} {tab.count(css(".skyline"))}"
+  })
+}
+
+test "a moment looks the same played forward or scrubbed back to" {
+  set_time_limit(120s)
+  tab = open_tab("/")
+  tab.set_frame_rate(4)
+  if each(false, true) { choose_late(tab, "Choir Hymnals") }
+  tab.type("Speed", "Fast")
+  tab.click("Replay the fortnight")
+  wait(each(4s, 11s, 17s))
+  tab.click("Pause")
+  place = tab.value("Moment")
+  played = everything_shown(tab)
+
+  tab.click("Go to the end")
+  expect everything_shown(tab) != played
+  tab.type("Moment", place)
+  expect everything_shown(tab) == played
+}
+
+test "no job is named, and no damp is mentioned, before it comes" {
+  tab = open_at(9, 8, minutes: 45)
+  before = everything_shown(tab).join(" ")
+  scrub(tab, 9, 11)
+  after = everything_shown(tab).join(" ")
+  for news in ["Kitchen Notebook", "damp spell", "Damp air"] {
+    expect not before.contains(news) and after.contains(news)
+  }
+}
+
+test "the hours on show add up to the stays on show, by day and by night" {
+  set_time_limit(120s)
+  tab = open_tab("/")
+  tab.click("Ledger")
+  for date in 3..=13 {
+    scrub(tab, date, if date % 2 == 0 { 3 } else { 14 }, minutes: 45)
+    rows = tab.texts(css(".ledger tbody :is(th, td)"))
+    expect rows.size >= 5 * 7
+    for row in rows.chunks(7) {
+      expect row[1..5].sum(cell => quarters(cell)) == quarters(row[5])
+    }
+
+    heads = tab.texts(css(".head dd")).map(figure => quarters(figure))
+    parts = tab.texts(css(".part dd")).map(figure => quarters(figure))
+    expect heads.sum() == quarters(tab.texts(css(".total dd"))[0])
+    expect heads[1] == parts[..2].sum() and heads[2] == parts[2..].sum()
+  }
+}
+
+test "pressing Replay again starts over, at the same pace" {
+  tab = open_tab("/")
+  tab.click("Replay the fortnight")
+  wait(2s)
+  tab.click("Replay the fortnight")
+  wait(700ms)
+  expect clock(tab) == "Monday 2 November 09:00"
+}
+
+test "the page survives being used at random" {
+  set_time_limit(120s)
+  tab = open_tab("/")
+  tab.set_frame_rate(4)
+  tab.run_random_steps(60)
+}
+
+test "the page fits a phone" {
+  set_time_limit(120s)
+  tab = open_tab("/")
+  tab.resize(360, 740)
+  for record in ["Ledger", "Day book", "Timeline"] {
+    tab.click(record)
+    expect not tab.overflows_horizontally(css("html"))
+  }
+
+  choose_late(tab, "Kitchen Notebook")
+  expect not tab.overflows_horizontally(css("html"))
+}
