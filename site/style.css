@@ -20,7 +20,7 @@
   --handwork: light-dark(#34425a, #a3b4d4);
   --drying: light-dark(#6fa39a, #4f9488);
   --dry-book: light-dark(#b02e22, #e05747);
-  --full-press: light-dark(#e08e72, #b9765f);
+  --full-press: light-dark(#e08e72, #e6b3a0);
   --no-binder: light-dark(#dcae3c, #cfa339);
   --shut: light-dark(#d8d1c2, #4d473f);
 

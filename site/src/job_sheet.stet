@@ -53,7 +53,7 @@ view Bookmarks(jump: Jump) {
   <div class="segmented bookmarks" role="group" aria-label="Go to">
     for (label, time) in [
       ("When it got stuck", jump.stuck_at),
-      ("When it was late", jump.chosen_at),
+      ("When you chose it", jump.chosen_at),
     ]
         key label {
       <button aria-pressed={playhead.now == time} on.click={playhead.go_to(time)}>{label}</button>
@@ -83,7 +83,7 @@ view Story(subject: Job, snapshot: Snapshot) {
 view Obstacle(lead: Str, hold_up: HoldUp) {
   <div class="obstacle is-{hold_up.cause.name}">
     <strong>"{lead} {time_text(hold_up.from)}, waiting {wording.awaited(hold_up.work)}"</strong>
-    <p class="keyed">"{wording.heading(hold_up.cause)}:"</p>
+    <p class="keyed">{wording.heading(hold_up.cause)}</p>
     <ul>
       for i, blocker in hold_up.blockers key i { <li>{wording.blocker(blocker)}</li> }
     </ul>
@@ -94,11 +94,7 @@ view HoldUps(all: List<HoldUp>) {
   <h4>"Its hold-ups, in working hours lost"</h4>
   if all.is_empty() { <p class="muted">"Nothing has held it up."</p> }
   for hold_up in all key hold_up.from {
-    <button
-      class="plain hold-up"
-      data-tip={hold_up.blockers.map(wording.blocker).join(" ")}
-      on.click={playhead.go_to(hold_up.from)}
-    >
+    <button class="plain hold-up" on.click={playhead.go_to(hold_up.from)}>
       <span class="when">{time_text(hold_up.from)}</span>
       <span class="keyed is-{hold_up.cause.name}">{wording.heading(hold_up.cause)}</span>
       <span class="lost">

@@ -9,7 +9,8 @@ test "the late jobs are listed with the most overdue first" {
     == ["Choir Hymnals", "Wedding Album", "County Atlas", "Law Reports", "Kitchen Notebook"]
   expect tab.texts(css(".late-job .late"))
     == ["47 h overdue", "Left 39¾ h late", "Left 28¼ h late", "2 h overdue", "1 h overdue"]
-  expect tab.texts(css(".late-job small"))[1] == "12¾ h handwork · 43 h drying · 136 h delay"
+  expect tab.texts(css(".late-job small"))[1]
+    == "12¾ h handwork · 43 h drying · 136 h delay (22½ h avoidable)"
 }
 
 test "a job isn't listed until its time has passed" {
@@ -40,10 +41,11 @@ test "choosing a late job goes to when it got stuck, with its hours up to then" 
 test "a late job's hours add up to its whole stay" {
   tab = open_tab("/")
   choose_late(tab, "Wedding Album")
-  tab.click("When it was late")
+  tab.click("When you chose it")
   expect clock(tab) == "Friday 13 November 11:00"
   expect tab.texts(css(".head dd, .total dd")) == ["12¾ h", "43 h", "136 h", "191¾ h"]
   expect tab.texts(css(".part dd")) == ["25 h", "18 h", "8¼ h", "2¼ h", "12 h", "113½ h"]
+  expect tab.texts(css(".brace dd")) == ["22½ h"]
   expect tab.texts(css(".obstacle strong")) == ["Got stuck Thu 5, 08:00, waiting for gluing"]
 }
 
@@ -69,7 +71,7 @@ test "wet books and busy binders are named too" {
 test "each hold-up on the sheet leads to its own moment, and names what was in the way then" {
   tab = open_tab("/")
   choose_late(tab, "Wedding Album")
-  tab.click("When it was late")
+  tab.click("When you chose it")
   tab.click(css(".hold-up .when", text: "Wed 11, 13:00"))
   expect clock(tab) == "Wednesday 11 November 13:00"
   expect tab.texts(css(".obstacle li")) == [
@@ -97,4 +99,16 @@ test "an open sheet shows nothing of a job before it came in" {
     and not tab.screen().contains("Wedding Album")
   scrub(tab, 4, 9)
   expect tab.texts(css(".label h3")) == ["Wedding Album"]
+}
+
+test "the bar is to scale" {
+  tab = open_tab("/")
+  choose_late(tab, "Wedding Album")
+  whole = tab.bounding_box(css(".split-bar")).width
+  for (heading, hours) in [
+    ("handwork", 4.0), ("full_press", 2.25), ("no_binder", 1.75), ("shut", 15.0),
+  ] {
+    expect (tab.bounding_box(css(".split-bar .is-{heading}")).width - whole * hours / 23.0).abs()
+      < 0.5
+  }
 }

@@ -13,4 +13,4 @@ p { margin: 0.35rem 0 0.1rem; }
 .late-job:hover cite { text-decoration: underline; }
 .late { display: flex; align-items: center; font-size: 0.8rem; }
 .whole { grid-column: 1 / -1; }
-small { font-size: 0.75rem; }
+small { font-size: 0.72rem; }

@@ -32,7 +32,7 @@ view LateJob(subject: Job, now: Time) {
     <span class="whole"><SplitBar counted={counted}/></span>
     <small class="whole muted">
       "{hours_text(counted.handwork)} handwork · {hours_text(counted.drying())} drying · "
-      "{hours_text(counted.delay())} delay"
+      "{hours_text(counted.delay())} delay ({hours_text(counted.avoidable())} avoidable)"
     </small>
   </button>
 }

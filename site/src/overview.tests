@@ -18,6 +18,6 @@ test "the shop's hours at 10:00 on the first Tuesday" {
 
 test "no hours have been spent when the fortnight begins" {
   tab = open_at(2, 8)
-  expect tab.texts(css(".account dd")) == List<Text>.filled(10, "0 h")
+  expect tab.texts(css(".account dd")) == List<Text>.filled(11, "0 h")
   expect tab.count(css(".shop-hours .split-bar span")) == 0
 }

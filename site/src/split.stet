@@ -24,6 +24,7 @@ pub view Account(counted: Hours, stay: Quarters, stay_label: Str) {
     <Part counted={counted} activity={:dry_book}/>
     <Part counted={counted} activity={:full_press}/>
     <Part counted={counted} activity={:no_binder}/>
+    <Line label="avoidable" length={counted.avoidable()} class="brace late"/>
     <Part counted={counted} activity={:shut}/>
     <Line label={stay_label} length={stay} class="total"/>
   </dl>

@@ -1,4 +1,4 @@
-.timeline { --lane: 1.3rem; position: relative; border-bottom: 1px solid var(--rule); }
+.timeline { --lane: 1.3125rem; position: relative; border-bottom: 1px solid var(--rule); }
 .paper { position: absolute; inset: 0 0 0 var(--gutter); pointer-events: none; }
 .now { position: absolute; inset-block: 0; width: 2px; margin-left: -1px; background: var(--ink); }
 

@@ -60,7 +60,7 @@ view JobLane(subject: Job, now: Time) {
 view Lane(bars: List<Bar>, children: view(), due: Time? = none, ...div) {
   <div class="lane" ...>
     <div class="name">children()</div>
-    <div class="bars" aria-hidden="true" on.click={go_to_pointer(event)}>
+    <div class="bars" role="presentation" on.click={go_to_pointer(event)}>
       for bar in bars {
         <ruler.Stretch
           class="bar is-{bar.fill.name}"

@@ -68,3 +68,16 @@ test "the scrubber shows the damp and the stuck jobs only as far as the playhead
   tuesday = tab.bounding_box(css(".scrubber .day:nth-child(7)"))
   expect (damp.x + damp.width - tuesday.x).abs() < 0.5
 }
+
+test "dragging the scrubber goes to the day under the pointer" {
+  tab = open_tab("/")
+  ruler = tab.bounding_box("Moment")
+  wednesday = tab.bounding_box(css(".scrubber .day:nth-child(3)"))
+  tab.click("Play")
+  tab.point_at("Moment", ruler.width / 2.0, 30.0)
+  tab.pointer_down()
+  tab.point_at("Moment", wednesday.x + wednesday.width / 2.0 - ruler.x, 30.0)
+  tab.pointer_up()
+  wait(1s)
+  expect clock(tab) == "Wednesday 4 November 12:30"
+}

@@ -8,8 +8,8 @@ pub table heading(activity: Activity) -> Str {
   :handwork   => "Handwork"
   :drying     => "Usual drying"
   :damp       => "Added by the damp"
-  :dry_book   => "Press held by a dry book"
-  :full_press => "Press in proper use"
+  :dry_book   => "No press: dry book in it"
+  :full_press => "No press: in proper use"
   :no_binder  => "No binder free"
   :shut       => "Shop shut"
 }
