@@ -21,3 +21,11 @@ test "the day book ends at the playhead, and each line leads to its moment" {
   expect clock(tab) == "Monday 2 November 11:45"
   expect tab.texts(css(".day-book h3")) == ["Monday 2 November"] and tab.count(css(".note")) == 11
 }
+
+test "the day book notes new jobs and the weather" {
+  tab = open_at(11, 15)
+  tab.click("Day book")
+  lines = tab.texts(css(".note"))
+  expect lines[0] == "15:00 The damp lifted."
+  expect lines.has("14:00 Bee Journals came in, due Thu 19, 17:00.")
+}

@@ -112,3 +112,21 @@ test "the bar is to scale" {
       < 0.5
   }
 }
+
+test "the sheet of a job that has left stops at when it left" {
+  tab = open_tab("/")
+  choose_late(tab, "County Atlas")
+  tab.click("When you chose it")
+  expect tab.texts(css(".dates")) == ["In Wed 4, 10:00 · Due Tue 10, 12:00 · Out Wed 11, 16:15"]
+  expect tab.is_visible("Its hours up to Wed 11, 16:15") and tab.is_visible("Whole stay")
+}
+
+test "a job is no longer called stuck once it moves" {
+  tab = open_tab("/")
+  choose_late(tab, "Wedding Album")
+  scrub(tab, 5, 16)
+  expect tab.count(css(".obstacle")) == 1
+  scrub(tab, 5, 16, minutes: 15)
+  expect tab.count(css(".obstacle")) == 0
+  expect tab.texts(css(".hold-up .lost")) == ["1¾ h", "2¼ h", "8¼ h"]
+}

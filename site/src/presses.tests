@@ -36,3 +36,9 @@ test "a dry book is shown holding its press until it's out" {
   expect open_at(13, 12).texts(css(".nipping.dry p"))[2] == "Ruth is taking it out"
   expect open_at(13, 5, minutes: 15).texts(css(".nipping.dry strong")) == ["Just dry"]
 }
+
+test "the gauge is filled as far as the book has dried" {
+  tab = open_at(10, 12, minutes: 30)
+  whole = tab.bounding_box(css(".nipping .gauge")).width
+  expect (tab.bounding_box(css(".nipping .gauge div")).width - whole * 0.66).abs() < 0.5
+}

@@ -53,3 +53,22 @@ test "choosing a late job twice keeps the way back" {
   tab.click("Back to the late jobs")
   expect clock(tab) == "Thursday 12 November 12:00"
 }
+
+test "the timeline's thread is at the playhead" {
+  tab = open_at(10, 8)
+  thread = tab.bounding_box(css(".timeline .now"))
+  tuesday = tab.bounding_box(css(".timeline .day:nth-child(7)"))
+  expect (thread.x + thread.width / 2.0 - tuesday.x).abs() < 0.5
+}
+
+test "a job that left on time isn't marked late once its date has passed" {
+  expect open_at(11, 9).texts(css(".name:has(.late) cite")) == ["Wedding Album", "County Atlas"]
+}
+
+test "one job's moments aren't offered on the next job's sheet" {
+  tab = open_tab("/")
+  tab.click(css(".lane-106 button"))
+  expect tab.is_visible("When it got stuck")
+  tab.click(css(".lane-101 button"))
+  expect not tab.is_visible("When it got stuck")
+}

@@ -81,3 +81,16 @@ test "dragging the scrubber goes to the day under the pointer" {
   wait(1s)
   expect clock(tab) == "Wednesday 4 November 12:30"
 }
+
+test "the replay doesn't leap ahead after its tab has been hidden" {
+  tab = open_at(2, 8)
+  tab.click("Play")
+  wait(250ms)
+  tab.hide()
+  wait(1m)
+  tab.show()
+  wait(250ms)
+
+  // The minute away counts as a quarter of a second.
+  expect clock(tab) == "Monday 2 November 09:00"
+}
