@@ -1,5 +1,5 @@
 import ./calendar { november }
-import ./fortnight
+import ./invention/fortnight
 import ./replay
 import ./samples { blocked_press }
 
@@ -33,7 +33,7 @@ test "the worst hold-up began before the job was due, and is the earlier of two 
 }
 
 test "a job's hold-ups add up to its avoidable delay" {
-  snapshot = replay.at(fortnight.log, november(each(2..=13), 14))
+  snapshot = replay.at(fortnight.entries(), november(each(2..=13), 14))
   for subject in snapshot.shop.jobs {
     own = snapshot.hold_ups.filter(hold_up => hold_up.job == subject.ticket.number)
     expect own.sum(hold_up => hold_up.lost) == subject.hours().avoidable()

@@ -1,6 +1,6 @@
 // The moment that the page shows, and the playing that moves it.
 import ./calendar { Quarters, Time }
-import ./fortnight
+import ./invention/fortnight
 import ./replay
 import ./scale
 
@@ -16,7 +16,9 @@ pub var now: Time = calendar.november(13, 11)
 pub var is_playing = false
 pub var speed = Speed.steady
 
-pub live snapshot = replay.at(fortnight.log, @now)
+// The whole log stays private, so the views get only the snapshot of the moment on the clock.
+const log = fortnight.entries()
+pub live snapshot = replay.at(log, @now)
 
 // Going anywhere by hand pauses the replay, so that the moment stays to be read.
 pub fn go_to(time: Time) {

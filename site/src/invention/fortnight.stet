@@ -1,14 +1,17 @@
 // Writes the fortnight's log, by working through the order book with the shop's habits. That's done
 // once, when the page is built, and the replay is given only the log.
-import ./calendar { Quarters }
-import ./craft { Binder, Press }
-import ./job { Job }
+import ../calendar { Quarters }
+import ../craft { Binder, Press }
+import ../job { Job }
 import ./orders
-import ./replay { Entry }
-import ./shop { Event, Shop }
-import ./waiting
+import ../replay { Entry }
+import ../shop { Event, Shop }
+import ../waiting
 
-pub const log: List<Entry> = write_log()
+const log: List<Entry> = write_log()
+
+// package.stet says who may call this. It couldn't do that for a constant.
+pub fn entries() -> List<Entry> { log }
 
 const time_to_empty: Quarters = 1
 

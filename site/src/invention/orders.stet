@@ -1,8 +1,9 @@
 // The invented order book and weather. Lengths are in quarters of an hour unless they say `hour`.
-import ./calendar { Quarters, Time, hour, november }
-import ./craft { JobNumber, Step, Ticket }
+// They tell the future, so nothing here is `pub`, and no view can read them.
+import ../calendar { Quarters, Time, hour, november }
+import ../craft { JobNumber, Step, Ticket }
 
-pub data Order {
+internal data Order {
   number: JobNumber,
   title: Text,
   arrives: Time,
@@ -11,10 +12,10 @@ pub data Order {
   steps: List<Step>,
 }
 
-pub const damp_from: Time = november(9, 11)
-pub const damp_until: Time = november(11, 15)
+internal const damp_from: Time = november(9, 11)
+internal const damp_until: Time = november(11, 15)
 
-pub const all: List<Order> = [
+internal const all: List<Order> = [
   Order {
     number: 101,
     title: "Parish Registers",
@@ -129,7 +130,7 @@ pub const all: List<Order> = [
   },
 ]
 
-pub fn Order.ticket(self) -> Ticket {
+internal fn Order.ticket(self) -> Ticket {
   Ticket { number: @number, title: @title, description: @description, due: @due, steps: @steps }
 }
 

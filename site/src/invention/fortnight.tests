@@ -1,5 +1,5 @@
-import ./calendar { Time }
-import ./hours { Activity, Hours }
+import ../calendar { Time }
+import ../hours { Activity, Hours }
 
 // A slow second opinion. It reads the log directly, and shares no rule with the replay.
 
