@@ -6,8 +6,8 @@ limits site
 
   // Nothing from later may show. So only the playhead reads the log and replays it, and no view
   // can run the shop on past the moment that it's given.
-  only site/src/playhead, site/src/invention/ may use site/src/invention/
-  only site/src/playhead may use site/src/replay.at
+  only site/src/archive, site/src/invention/ may use site/src/invention/
+  only site/src/playhead may use site/src/archive.Archive, site/src/replay.at
   only site/src/replay, site/src/invention/ may use site/src/shop.Shop.apply, site/src/shop.Shop.pass_quarter
 
 ui site/

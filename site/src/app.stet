@@ -1,6 +1,7 @@
 import icons { Icon }
 import widgets/shortcuts
 import widgets/tooltips
+import ./archive { Archive }
 import ./benches { Benches }
 import ./choice
 import ./help { Help }
@@ -13,6 +14,8 @@ import ./presses { Presses }
 import ./records { Records }
 import ./replay { Snapshot }
 import ./transport { Transport }
+
+with Archive = archive.Invented {}
 
 view Page() {
   var listener = shortcuts.Listener()

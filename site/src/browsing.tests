@@ -1,16 +1,26 @@
 // Steps and questions that the page tests share.
 import test_tabs { BrowserTab, css, open_tab }
-import ./calendar { november }
+import ./archive { Archive }
+import ./calendar { Time, november }
+import ./replay { Entry }
 import ./scale
 
+pub fn scrub_to(tab: BrowserTab, time: Time) { tab.type("Moment", "{scale.position(time)}") }
+
 pub fn scrub(tab: BrowserTab, date: Int, hours: Int, minutes: Int = 0) {
-  tab.type("Moment", "{scale.position(november(date, hours, minutes: minutes))}")
+  scrub_to(tab, november(date, hours, minutes: minutes))
 }
 
 pub fn open_at(date: Int, hours: Int, minutes: Int = 0) -> BrowserTab {
   tab = open_tab("/")
   scrub(tab, date, hours, minutes: minutes)
   tab
+}
+
+// Opens the page on this log in place of the fortnight's. The test has to provide Archive.
+pub fn open_log(log: [Entry]) -> BrowserTab {
+  Archive.entries.answer_next(log)
+  open_tab("/")
 }
 
 pub fn clock(tab: BrowserTab) -> Text { tab.texts(css(".clock .date, .clock .time")).join(" ") }

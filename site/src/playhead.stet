@@ -1,6 +1,6 @@
 // The moment that the page shows, and the playing that moves it.
+import ./archive { Archive }
 import ./calendar { Quarters, Time }
-import ./invention/fortnight
 import ./replay
 import ./scale
 
@@ -17,8 +17,8 @@ pub var is_playing = false
 pub var speed = Speed.steady
 
 // The whole log stays private, so the views get only the snapshot of the moment on the clock.
-const log = fortnight.entries()
-pub live snapshot = replay.at(log, @now)
+var log = Archive.entries()
+pub live snapshot = replay.at(@log, @now)
 
 // Going anywhere by hand pauses the replay, so that the moment stays to be read.
 pub fn go_to(time: Time) {
