@@ -1,7 +1,9 @@
 import test_tabs { css }
-import ./browsing { open_at }
+import ./archive { Archive }
+import ./browsing { open_at, open_log, scrub }
+import ./samples { turning_air }
 
-with test_tabs
+with test_tabs, Archive = archive.Invented {}
 
 test "everyone is busy, and three jobs are stuck all the same" {
   tab = open_at(13, 11)
@@ -23,6 +25,23 @@ test "everyone is busy, and three jobs are stuck all the same" {
 // The notebook's case was made by 12:15, and its hour takes two in the damp.
 test "the rack shows the drying that needs no press" {
   expect open_at(10, 13).texts(css(".rack")) == ["Kitchen Notebook, 1¼ h left"]
+}
+
+// Bible has 2 hours to go when the damp comes, and 1⅜ when it lifts.
+test "the rack's drying changes as the air turns, and not before" {
+  tab = open_log(turning_air())
+  for (hours, minutes, rack) in [
+    (9, 0, "Bible, 3 h left"),
+    (9, 45, "Bible, 2¼ h left"),
+    (10, 0, "Bible, 4 h left"),
+    (11, 0, "Bible, 3 h left"),
+    (11, 15, "Bible, 1½ h left"),
+    (12, 30, "Bible, ¼ h left"),
+    (12, 45, "empty"),
+  ] {
+    scrub(tab, 2, hours, minutes: minutes)
+    expect tab.texts(css(".rack")) == [rack]
+  }
 }
 
 test "nothing is stuck at night, or when every job is in hand or drying" {

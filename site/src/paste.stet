@@ -34,6 +34,13 @@ pub fn Paste.after_a_quarter(self, air: Air) -> Paste? {
   claim (result is none) == (@time_left(air) == 1)
   claim if result is some(later) { later.time_left(air) == @time_left(air) - 1 }
 
+  // If the air then turns, no drying is lost or gained: a fair quarter does the work of two damp ones.
+  claim if result is some(later) {
+    later.time_left(:damp) == @time_left(:damp) - if air == :fair { 2 } else { 1 }
+  }
+
+  claim if result is some(later) { later.usual == @usual and later.elapsed == @elapsed + 1 }
+
   if @moisture <= air.takes_away { return none }
   Paste { usual: @usual, elapsed: @elapsed + 1, moisture: @moisture - air.takes_away }
 }

@@ -1,7 +1,10 @@
 import test_tabs { css }
-import ./browsing { open_at }
+import ./archive { Archive }
+import ./browsing { open_at, open_log, scrub, scrub_to }
+import ./calendar { november }
+import ./samples { turning_air }
 
-with test_tabs
+with test_tabs, Archive = archive.Invented {}
 
 test "the presses are empty when the fortnight begins" {
   expect open_at(2, 8).texts(css(".press p")) == ["Empty", "Empty", "Empty"]
@@ -41,4 +44,37 @@ test "the gauge is filled as far as the book has dried" {
   tab = open_at(10, 12, minutes: 30)
   whole = tab.bounding_box(css(".nipping .gauge")).width
   expect (tab.bounding_box(css(".nipping .gauge div")).width - whole * 0.66).abs() < 0.5
+}
+
+// Atlas has 3 hours to go when the damp comes, which would take 6. The damp's 1¼ hours do the work
+// of ⅝, which leaves 2⅜, and a book is found dry at the end of a quarter.
+test "a press's forecast changes as the air turns, and not before, and its gauge doesn't jump" {
+  tab = open_log(turning_air())
+  for (hours, minutes, left, forecast, percent) in [
+    (9, 0, "4 h", "13:00 if the air stays fair", "0"),
+    (9, 45, "3¼ h", "13:00 if the air stays fair", "18"),
+    (10, 0, "6 h", "16:00 if the air stays damp", "25"),
+    (11, 0, "5 h", "16:00 if the air stays damp", "37"),
+    (11, 15, "2½ h", "13:45 if the air stays fair", "40"),
+    (13, 30, "¼ h", "13:45 if the air stays fair", "96"),
+  ] {
+    scrub(tab, 2, hours, minutes: minutes)
+    expect tab.texts(css(".nipping p"))
+      == ["Atlas", "{left} of drying left", "Dry Mon 2, {forecast}"]
+    expect tab.attribute(css(".nipping .gauge"), "aria-valuenow") == percent
+  }
+
+  scrub(tab, 2, 13, minutes: 45)
+  expect tab.texts(css(".nipping strong")) == ["Just dry"]
+  tab.click(css(".lane-1 button"))
+  expect tab.texts(css(".part.is-drying dd, .part.is-damp dd")) == ["4 h", "¾ h"]
+}
+
+test "a press that's being loaded gives its time in fair air, before, during and after the damp" {
+  tab = open_log(turning_air())
+  for time in november(2, 8)..november(2, 12) {
+    scrub_to(tab, time)
+    expect tab.texts(css(".lying p"))
+      == ["Cookbook", "Ivy is gluing", "Then 2 h to dry in fair air"]
+  }
 }

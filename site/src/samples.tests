@@ -42,3 +42,22 @@ pub fn blocked_press() -> List<Entry> {
     Entry { at: november(3, 11), event: :air_turned(:damp) },
   ]
 }
+
+// From 09:00 on Monday, Atlas has 4 hours to dry in the nipping press, and Bible 3 on the rack. The
+// air is damp from 10:00 until 11:15, and all the while Cookbook is going into the lying press.
+pub fn turning_air() -> List<Entry> {
+  backing = Step { task: :back, handwork: 4, drying: 12 }
+  [
+    Entry { at: november(2, 8), event: :booked(ticket(1, [casing_in(16)])) },
+    Entry { at: november(2, 8), event: :booked(ticket(2, [backing])) },
+    Entry { at: november(2, 8), event: :booked(ticket(3, [gluing(8)])) },
+    Entry { at: november(2, 8), event: :began(1, :tomas, :nipping) },
+    Entry { at: november(2, 8), event: :began(2, :ruth, none) },
+    Entry { at: november(2, 8), event: :began(3, :ivy, :lying) },
+    Entry { at: november(2, 9), event: :finished(1) },
+    Entry { at: november(2, 9), event: :finished(2) },
+    Entry { at: november(2, 10), event: :air_turned(:damp) },
+    Entry { at: november(2, 11, minutes: 15), event: :air_turned(:fair) },
+    Entry { at: november(2, 12), event: :finished(3) },
+  ]
+}

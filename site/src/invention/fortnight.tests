@@ -1,4 +1,6 @@
-import ../calendar { Time }
+import test_tabs { css, open_tab }
+import ../browsing { scrub_to }
+import ../calendar { Time, hours_text, time_text }
 import ../hours { Activity, Hours }
 
 // A slow second opinion. It reads the log directly, and shares no rule with the replay.
@@ -11,6 +13,8 @@ data Spell { job: Int, press: Press?, from: Time, pasted: Time, usual: Int, dry:
 const never_yet = 1_000_000
 
 fn is_working_hour(time: Time) -> Bool { time / 96 is not 5 | 6 and 32 <= time % 96 < 68 }
+
+fn is_damp(time: Time) -> Bool { orders.damp_from <= time < orders.damp_until }
 
 fn stints() -> List<Stint> {
   log.filter_map(entry => {
@@ -35,7 +39,7 @@ fn stints() -> List<Stint> {
 fn dry_at(pasted: Time, usual: Int) -> Time {
   var time = pasted, dried = 0.0
   while dried < F64(usual) {
-    dried += if orders.damp_from <= time < orders.damp_until { 0.5 } else { 1.0 }
+    dried += if is_damp(time) { 0.5 } else { 1.0 }
     time += 1
   }
 
@@ -122,5 +126,58 @@ test "no job waits for a binder while someone who could do the work is idle" {
 test "nobody goes home with a press half loaded" {
   for stint in all_stints {
     if stint.press is not none { expect stint.from / 96 == stint.until / 96 }
+  }
+}
+
+fn title_of(number: Int) -> Text { orders.all[number - 101].title }
+
+// How long a wet book would still take, if the air stayed as it is at this time.
+fn expected_left(wet: Spell, time: Time) -> Int {
+  var halves = 2 * wet.usual
+  for earlier in wet.pasted..time {
+    halves -= if is_damp(earlier) { 1 } else { 2 }
+  }
+
+  if is_damp(time) { halves } else { (halves + 1) / 2 }
+}
+
+// The book in a press, and the line about its drying.
+fn expected_press(press: Press, time: Time) -> List<Text> {
+  spell = all_spells.first_where(each => each.press == press and each.from <= time < each.over)
+    else return ["Empty"]
+  title = title_of(spell.job)
+  if time < spell.pasted {
+    return [title, "Then {hours_text(spell.usual)} to dry in fair air"]
+  }
+
+  if time == spell.dry { return [title, "Just dry"] }
+  if time > spell.dry { return [title, "Dry for {hours_text(time - spell.dry)}"] }
+
+  left = expected_left(spell, time)
+  air = if is_damp(time) { "damp" } else { "fair" }
+  [
+    title,
+    "{hours_text(left)} of drying left",
+    "Dry {time_text(time + left)} if the air stays {air}",
+  ]
+}
+
+fn expected_rack(time: Time) -> List<Text> {
+  wet = all_spells.filter(each => each.press is none and each.pasted <= time < each.dry)
+  if wet.is_empty() { return ["empty"] }
+  wet.map(each => "{title_of(each.job)}, {hours_text(expected_left(each, time))} left")
+}
+
+test "the page's presses and rack agree with the second opinion at every quarter" with test_tabs {
+  set_time_limit(120s)
+  midnight = calendar.november(each(2..=13), 0)
+  tab = open_tab("/")
+  for time in max(midnight, calendar.start)..min(midnight + calendar.day, calendar.end + 1) {
+    scrub_to(tab, time)
+    expect tab.texts(css(".rack > span")) == expected_rack(time)
+    for press in Press.all {
+      shown = tab.texts(css(".{press.name} p"))
+      for line in expected_press(press, time) { expect shown.has(line) }
+    }
   }
 }
