@@ -25,9 +25,33 @@ pub data HoldUp {
   blockers: List<Blocker>,
 }
 
+pub spec fn lost_by(all: [HoldUp], number: JobNumber) -> Quarters {
+  all.sum(each => if each.job == number { each.lost } else { 0 })
+}
+
 // Adds `elapsed` to the hold-up of each job that's stuck now, beginning one where there's none.
 pub fn record(edit all: List<HoldUp>, bindery: Shop, elapsed: Quarters) {
-  for stuck in bindery.jobs {
+  claim every each in bindery.jobs {
+    lost_by(all, each.ticket.number)
+      == lost_by(old all, each.ticket.number)
+        + if bindery.cause_of_delay(each) is none { 0 } else { elapsed }
+  }
+
+  claim every number: JobNumber {
+    if bindery.find(number) is none { lost_by(all, number) == lost_by(old all, number) }
+  }
+
+  for at, stuck in bindery.jobs {
+    invariant every j, each in bindery.jobs {
+      lost_by(all, each.ticket.number)
+        == lost_by(old all, each.ticket.number)
+          + if j >= at or bindery.cause_of_delay(each) is none { 0 } else { elapsed }
+    }
+
+    invariant every number: JobNumber {
+      if bindery.find(number) is none { lost_by(all, number) == lost_by(old all, number) }
+    }
+
     cause = bindery.cause_of_delay(stuck) else continue
     latest = all.find_last_where(earlier => earlier.job == stuck.ticket.number)
     if latest is some(i) and all[i].goes_on(stuck, cause) {

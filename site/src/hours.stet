@@ -43,11 +43,31 @@ pub fn Hours.spent_on(self, activity: Activity) -> edit Quarters {
   }
 }
 
+// Each of an account's subtotals is made of the lines that belong under it.
+pub proof fn subtotals_have_their_own_lines(counted: Hours) {
+  claim counted.handwork == counted.spent_on(:handwork)
+  claim counted.drying() == counted.spent_on(:drying) + counted.spent_on(:damp)
+  claim counted.avoidable()
+    == counted.spent_on(:dry_book) + counted.spent_on(:full_press) + counted.spent_on(:no_binder)
+  claim counted.delay() == counted.avoidable() + counted.spent_on(:shut)
+}
+
 pub fn Hours.add(edit self, track: Track<Activity>) {
   claim @total() == old @total() + track.until - track.from
+  claim every heading: Activity {
+    @spent_on(heading) == old @spent_on(heading) + track.time_in(heading)
+  }
 
   for i, span in track.spans {
     invariant @total() == old @total() + track.spans[..i].sum(each => each.until - each.from)
+    invariant every heading: Activity {
+      @spent_on(heading)
+        == old @spent_on(heading) + track.spans[..i].sum(each => if each.state == heading {
+          each.until - each.from
+        } else {
+          0
+        })
+    }
 
     @spent_on(span.state) += span.length()
   }

@@ -91,6 +91,8 @@ pub fn Job.left_at(self) -> Time? {
 pub fn Job.stay(self, now: Time) -> Quarters { (@left_at() else now) - @arrived_at() }
 
 pub fn Job.hours(self) -> Hours {
+  claim every heading: Activity { result.spent_on(heading) == @history.time_in(heading) }
+
   var counted = Hours {}
   counted.add(@history)
   counted

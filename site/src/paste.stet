@@ -34,7 +34,8 @@ pub fn Paste.after_a_quarter(self, air: Air) -> Paste? {
   claim (result is none) == (@time_left(air) == 1)
   claim if result is some(later) { later.time_left(air) == @time_left(air) - 1 }
 
-  // If the air then turns, no drying is lost or gained: a fair quarter does the work of two damp ones.
+  // If the air then turns, no drying is lost or gained: a fair quarter does the work of two damp
+  // ones.
   claim if result is some(later) {
     later.time_left(:damp) == @time_left(:damp) - if air == :fair { 2 } else { 1 }
   }

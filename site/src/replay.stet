@@ -1,6 +1,7 @@
 // Replays a log of events. All that the page shows comes from one Snapshot, which is built afresh
 // from the start of the log for each moment, so it can't matter how that moment was reached.
-import ./calendar { Time }
+import ./calendar { Quarters, Time }
+import ./craft { JobNumber }
 import ./hold_ups { HoldUp }
 import ./job { Job }
 import ./notes { Note }
@@ -14,6 +15,26 @@ pub type Snapshot {
   pub readonly hold_ups: List<HoldUp> = [],
   pub readonly usage: Usage = Usage(),
   written: List<Note> = [],
+}
+  // A job's hold-ups add up to its avoidable delay, and nothing is lost before it comes in.
+  claim every each in @shop.jobs {
+    hold_ups.lost_by(@hold_ups, each.ticket.number) == avoidable_time(each)
+  }
+  claim every number: JobNumber {
+    if @shop.find(number) is none { hold_ups.lost_by(@hold_ups, number) == 0 }
+  }
+
+spec fn avoidable_time(subject: Job) -> Quarters {
+  history = subject.history
+  history.time_in(:dry_book) + history.time_in(:full_press) + history.time_in(:no_binder)
+}
+
+// The same, in terms of the list and the figure that a job's sheet is given.
+pub proof fn hold_ups_add_up_to_the_avoidable_delay(snapshot: Snapshot, index: Size) {
+  require index < snapshot.shop.jobs.size
+
+  spec subject = snapshot.shop.jobs[index]
+  claim snapshot.hold_ups_of(subject).sum(each => each.lost) == subject.hours().avoidable()
 }
 
 // The log needn't be in order of time. Entries with the same time happen in the order they're

@@ -3,7 +3,7 @@ import ./calendar { Time }
 import ./craft { Binder, JobNumber, Press, Ticket }
 import ./hours { Activity, Hours }
 import ./job { Impossible, Job }
-import ./paste { Air }
+import ./paste { Air, Paste }
 import ./waiting
 
 pub type Event =
@@ -21,6 +21,10 @@ pub type Shop { pub readonly now: Time, pub readonly air: Air, pub readonly jobs
   // No press holds two books, and no binder has two in hand.
   claim every i in 0..@jobs.size {
     every j in 0..@jobs.size { i == j or are_apart(@jobs[i], @jobs[j]) }
+  }
+  // No two jobs have the same number.
+  claim every i in 0..@jobs.size {
+    every j in 0..@jobs.size { i == j or @jobs[i].ticket.number != @jobs[j].ticket.number }
   }
 
 spec fn are_apart(a: Job, b: Job) -> Bool {
@@ -41,6 +45,10 @@ pub fn Shop.find(self, number: JobNumber) -> read Job? {
 }
 
 pub fn Shop.hours(self) -> Hours {
+  claim every heading: Activity {
+    result.spent_on(heading) == @jobs.sum(each => each.history.time_in(heading))
+  }
+
   var counted = Hours {}
   for each in @jobs { counted.add(each.history) }
   counted
@@ -76,6 +84,17 @@ pub fn Shop.queue_for(self, press: Press) -> List<Job> {
 pub fn Shop.apply(edit self, event: Event) {
   claim @now == old @now
 
+  // An event takes no time, so it changes no job's hours, and a new job has none.
+  claim @jobs.size >= old @jobs.size
+  claim every i, each in @jobs {
+    if i < old @jobs.size {
+      identical(each.history, (old @jobs)[i].history)
+        and identical(each.ticket, (old @jobs)[i].ticket)
+    } else {
+      each.history.spans.is_empty()
+    }
+  }
+
   match event {
     :booked(ticket) => {
       if @find(ticket.number) is not none { fail Impossible.booked_twice }
@@ -97,6 +116,17 @@ pub fn Shop.apply(edit self, event: Event) {
 pub fn Shop.pass_quarter(edit self) {
   claim @now == old @now + 1
 
+  // The quarter goes on the line that each job's state calls for, and on no other.
+  claim @jobs.size == old @jobs.size
+  claim every i, before in old @jobs {
+    is_a_quarter_on(@jobs[i], before, waiting.activity(before, old @jobs, old @now))
+  }
+
+  // Wet paste dries by the air as it is for that quarter.
+  claim every i, before in old @jobs {
+    if before.stage is :drying(wet, _) { paste_of(@jobs[i]) == wet.after_a_quarter(old @air) }
+  }
+
   // Every job is judged by the shop as the quarter began, so their order makes no difference.
   activities = @jobs.map(each => waiting.activity(each, @jobs, @now))
   for i, activity in activities {
@@ -104,6 +134,17 @@ pub fn Shop.pass_quarter(edit self) {
   }
 
   @now += 1
+}
+
+spec fn is_a_quarter_on(after: Job, before: Job, activity: Activity?) -> Bool {
+  identical(after.ticket, before.ticket) and every heading: Activity {
+    after.history.time_in(heading)
+      == before.history.time_in(heading) + if activity == heading { 1 } else { 0 }
+  }
+}
+
+spec fn paste_of(book: Job) -> Paste? {
+  if book.stage is :drying(wet, _) { wet } else { none }
 }
 
 fn Shop.position(self, number: JobNumber) -> Size {

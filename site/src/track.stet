@@ -18,9 +18,16 @@ pub type Track<T> {
 
 pub fn starting_at<T>(from: Time) -> Track<T> { Track { from, until: from, spans: [] } }
 
+pub spec fn Track.time_in<T: Equal>(self, state: T) -> Quarters {
+  @spans.sum(span => if span.state == state { span.until - span.from } else { 0 })
+}
+
 pub fn Track.add_quarter<T: Equal>(edit self, take state: T) {
   claim @from == old @from and @until == old @until + 1
   claim @spans.last() is some(last) and last.state == state
+  claim every other: T {
+    @time_in(other) == old @time_in(other) + if state == other { 1 } else { 0 }
+  }
 
   if @spans.size > 0 and @spans[@spans.size - 1].state == state {
     @spans[@spans.size - 1].until += 1

@@ -30,6 +30,13 @@ pub fn activity(subject: Job, jobs: [Job], now: Time) -> Activity? {
   claim (result == :dry_book) == (calendar.is_open(now) and has_no_press and is_behind_dry_book)
   claim (result == :full_press)
     == (calendar.is_open(now) and has_no_press and not is_behind_dry_book)
+  claim (result == :no_binder)
+    == (calendar.is_open(now) and subject.stage is :ready | :dry(_, _) and not has_no_press)
+  claim (result == :handwork)
+    == (calendar.is_open(now) and subject.stage is :in_hand(_, _) | :coming_out(_, _, _))
+  claim (result == :damp) == (subject.stage is :drying(wet, _) and wet.elapsed >= wet.usual)
+  claim (result == :shut)
+    == (not calendar.is_open(now) and subject.stage is not :drying(_, _) | :gone(_))
 
   // Nobody is blamed for wet paste or for the night, and no lost time is passed off as drying.
   claim (result is some(:drying | :damp)) == (subject.stage is :drying(_, _))
