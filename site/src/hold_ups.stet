@@ -1,4 +1,5 @@
 // Each time that a job got stuck, and what was in its way.
+import ./blame
 import ./calendar { Quarters, Time }
 import ./craft { Binder, JobNumber, Press }
 import ./hours { Activity }
@@ -25,6 +26,11 @@ pub data HoldUp {
   blockers: List<Blocker>,
 }
 
+// The two differ at most in the time that's been lost so far.
+pub spec fn HoldUp.is_same_as(self, other: HoldUp) -> Bool {
+  identical(HoldUp { ..self, lost: 0 }, HoldUp { ..other, lost: 0 })
+}
+
 pub spec fn lost_by(all: [HoldUp], number: JobNumber) -> Quarters {
   all.sum(each => if each.job == number { each.lost } else { 0 })
 }
@@ -39,6 +45,12 @@ pub fn record(edit all: List<HoldUp>, bindery: Shop, elapsed: Quarters) {
 
   claim every number: JobNumber {
     if bindery.find(number) is none { lost_by(all, number) == lost_by(old all, number) }
+  }
+
+  // A new hold-up is true of the shop as it is, and an old one's story is never rewritten.
+  claim all.size >= old all.size
+  claim every i, each in all {
+    if i < old all.size { each.is_same_as((old all)[i]) } else { blame.is_true_of(each, bindery) }
   }
 
   for at, stuck in bindery.jobs {
@@ -87,9 +99,14 @@ pub fn worst(all: [HoldUp], number: JobNumber, due: Time) -> HoldUp? {
   all.filter(each => each.job == number and each.from < due).min_by(each => (-each.lost, each.from))
 }
 
-pub fn blockers(bindery: Shop, stuck: Job, cause: Activity) -> List<Blocker> {
+fn blockers(bindery: Shop, stuck: Job, cause: Activity) -> List<Blocker> {
+  proved require bindery.jobs.has(stuck) and bindery.cause_of_delay(stuck) == cause
+  claim blame.are_to_blame(result, bindery, stuck, cause)
+
   if cause == :no_binder {
     able = Binder.all.filter(binder => stuck.work().suits(binder))
+    prove every binder: Binder { Binder.all.has(binder) }
+    prove every binder: Binder { able.has(binder) == stuck.work().suits(binder) }
     able.filter_map(binder => busy_binder(bindery, binder))
   } else {
     stuck.step().presses.filter_map(press => full_press(bindery, press))
