@@ -53,7 +53,31 @@ pub fn record(edit all: List<HoldUp>, bindery: Shop, elapsed: Quarters) {
     if i < old all.size { each.is_same_as((old all)[i]) } else { blame.is_true_of(each, bindery) }
   }
 
+  // Which hold-ups begin doesn't depend on `elapsed`.
+  claim every i in (old all.size)..all.size { all[i].begins_in(bindery, old all) }
+  claim every new: HoldUp {
+    if new.begins_in(bindery, old all) {
+      latest_of(all, new.job) is some(last) and last.is_same_as(new)
+    }
+  }
+
   for at, stuck in bindery.jobs {
+    invariant all.size >= old all.size
+    invariant every j in at..bindery.jobs.size {
+      identical(
+        latest_of(all, bindery.jobs[j].ticket.number),
+        latest_of(old all, bindery.jobs[j].ticket.number),
+      )
+    }
+
+    invariant every i in (old all.size)..all.size { all[i].begins_in(bindery, old all) }
+    invariant every new: HoldUp {
+      if new.begins_in(bindery, old all)
+          and any j in 0..at { bindery.jobs[j].ticket.number == new.job } {
+        latest_of(all, new.job) is some(last) and last.is_same_as(new)
+      }
+    }
+
     invariant every j, each in bindery.jobs {
       lost_by(all, each.ticket.number)
         == lost_by(old all, each.ticket.number)
@@ -69,17 +93,36 @@ pub fn record(edit all: List<HoldUp>, bindery: Shop, elapsed: Quarters) {
     if latest is some(i) and all[i].goes_on(stuck, cause) {
       all[i].lost += elapsed
     } else {
-      all.push(HoldUp {
-        job: stuck.ticket.number,
-        step_index: stuck.step_index,
-        work: stuck.work(),
-        cause,
-        from: bindery.now,
-        lost: elapsed,
-        blockers: blockers(bindery, stuck, cause),
-      })
+      all.push(HoldUp { ..beginning(bindery, stuck, cause), lost: elapsed })
     }
   }
+}
+
+fn beginning(bindery: Shop, stuck: Job, cause: Activity) -> HoldUp {
+  proved require bindery.jobs.has(stuck) and bindery.cause_of_delay(stuck) == cause
+
+  HoldUp {
+    job: stuck.ticket.number,
+    step_index: stuck.step_index,
+    work: stuck.work(),
+    cause,
+    from: bindery.now,
+    lost: 0,
+    blockers: blockers(bindery, stuck, cause),
+  }
+}
+
+// This hold-up begins in this shop, and doesn't carry on one of the `earlier`.
+pub spec fn HoldUp.begins_in(self, bindery: Shop, earlier: [HoldUp]) -> Bool {
+  any stuck in bindery.jobs {
+    bindery.cause_of_delay(stuck) == @cause
+      and @is_same_as(beginning(bindery, stuck, @cause))
+      and not (latest_of(earlier, @job) is some(last) and last.goes_on(stuck, @cause))
+  }
+}
+
+pub fn latest_of(all: [HoldUp], number: JobNumber) -> read HoldUp? {
+  all.last_where(each => each.job == number)
 }
 
 fn HoldUp.goes_on(self, stuck: Job, cause: Activity) -> Bool {

@@ -1,5 +1,6 @@
 // Replays a log of events. All that the page shows comes from one Snapshot, which is built afresh
 // from the start of the log for each moment, so it can't matter how that moment was reached.
+import ./blame
 import ./calendar { Quarters, Time }
 import ./craft { JobNumber }
 import ./hold_ups { HoldUp }
@@ -7,6 +8,9 @@ import ./job { Job }
 import ./notes { Note }
 import ./shop { Event, Shop }
 import ./usage { Usage }
+
+part proofs/replay
+part proofs/sorting
 
 pub data Entry { at: Time, event: Event }
 
@@ -42,8 +46,9 @@ pub proof fn hold_ups_add_up_to_the_avoidable_delay(snapshot: Snapshot, index: S
 pub fn at(log: [Entry], now: Time) -> Snapshot {
   require now >= calendar.start
   claim result.shop.now == now
+  claim identical(shown_at(by_insertion(up_to(log, now)), now), some(result))
 
-  play(log.filter(entry => entry.at <= now), now)
+  play(in_order(log.filter(entry => entry.at <= now)), now)
 }
 
 // Two logs that agree up to a moment show the same at that moment, whatever happens afterward.
@@ -55,6 +60,28 @@ pub proof fn nothing_later_leaks_in(log: [Entry], other: [Entry], now: Time) {
   }
 }
 
+// Go back to the moment when any hold-up began. What it names is really in the way in the shop
+// that's shown then, and it's the hold-up that the job's sheet is given.
+pub proof fn a_jump_finds_what_was_named(log: [Entry], now: Time, hold_up: HoldUp) {
+  require now >= calendar.start
+  require at(log, now) returns _ and any each in at(log, now).hold_ups { identical(each, hold_up) }
+  claim calendar.start <= hold_up.from <= now
+  claim if at(log, hold_up.from) returns then { then.bears_out(hold_up) }
+
+  past = up_to(log, now)
+  shown_hold_ups_began_on_the_way(by_insertion(past), now, hold_up)
+  insertion_keeps_the_past(past, hold_up.from)
+  an_earlier_cut_wins(log, hold_up.from, now)
+  stopping_shows_what_begins(by_insertion(up_to(log, hold_up.from)), hold_up)
+}
+
+spec fn Snapshot.bears_out(self, hold_up: HoldUp) -> Bool {
+  blame.is_true_of(hold_up, @shop)
+    and @shop.find(hold_up.job) is some(subject)
+    and @current_hold_up(subject) is some(current)
+    and current.is_same_as(hold_up)
+}
+
 pub fn Snapshot.day_book(self) -> List<Note> {
   (@written + @shop.jobs.filter_map(notes.of_leaving)).sorted_by(note => note.at)
 }
@@ -64,24 +91,40 @@ pub fn Snapshot.hold_ups_of(self, subject: Job) -> List<HoldUp> {
 }
 
 pub fn Snapshot.current_hold_up(self, subject: Job) -> HoldUp? {
-  if @shop.cause_of_delay(subject) is none { none } else { @hold_ups_of(subject).last() }
+  if @shop.cause_of_delay(subject) is none { return none }
+  hold_ups.latest_of(@hold_ups, subject.ticket.number)
 }
 
 pub fn Snapshot.worst_hold_up(self, subject: Job) -> HoldUp? {
   hold_ups.worst(@hold_ups, subject.ticket.number, subject.ticket.due)
 }
 
+fn in_order(log: [Entry]) -> List<Entry> {
+  claim identical(result, by_insertion(log))
+
+  sorted = log.sorted_by(entry => entry.at)
+  proof stable_sorting_is_insertion(log, sorted)
+  sorted
+}
+
 fn play(past: [Entry], now: Time) -> Snapshot {
+  proved require now >= calendar.start and is_in_order(past)
+  proved require every entry in past { entry.at <= now }
+  claim result.shop.now == now
+  claim identical(shown_at(past, now), some(result))
+
   var snapshot = Snapshot { shop: Shop() }
-  for entry in past.sorted_by(each => each.at) {
-    snapshot.run_until(entry.at)
+  for i, entry in past {
+    invariant snapshot.shop.now
+      == if i == 0 { calendar.start } else { max(calendar.start, past[i - 1].at) }
+    invariant snapshot.is_replay_of(past[..i])
+
+    snapshot.run_until(entry.at, proof_only(past[..i]))
     snapshot.apply(entry.event)
   }
 
-  snapshot.run_until(now)
-
-  // A job that gets stuck at this very moment has lost nothing yet, but its hold-up has begun.
-  hold_ups.record(edit snapshot.hold_ups, snapshot.shop, 0)
+  snapshot.run_until(now, proof_only(past))
+  snapshot.stop()
   snapshot
 }
 
@@ -90,12 +133,19 @@ fn Snapshot.apply(edit self, event: Event) {
   @shop.apply(event) catch _ { panic("the log has an event that can't have happened") }
 }
 
-fn Snapshot.run_until(edit self, time: Time) {
+fn Snapshot.run_until(edit self, time: Time, done: ProofOnly<List<Entry>>) {
+  proved require @shop.now >= calendar.start and @is_replay_of(done)
   claim @shop.now == max(old @shop.now, time)
+  claim @is_replay_of(done)
 
-  while @shop.now < time {
-    hold_ups.record(edit @hold_ups, @shop, 1)
-    @usage.add_quarter(@shop)
-    @shop.pass_quarter()
-  }
+  while @shop.now < time { @pass_quarter() }
 }
+
+fn Snapshot.pass_quarter(edit self) {
+  hold_ups.record(edit @hold_ups, @shop, 1)
+  @usage.add_quarter(@shop)
+  @shop.pass_quarter()
+}
+
+// A job that gets stuck at this very moment has lost nothing yet, but its hold-up has begun.
+fn Snapshot.stop(edit self) { hold_ups.record(edit @hold_ups, @shop, 0) }
