@@ -22,7 +22,6 @@ pub fn choose(number: JobNumber) {
 
 fn jump_for(number: JobNumber) -> Jump? {
   subject = try playhead.snapshot.shop.find(number)
-  if subject.lateness(playhead.now) == 0 { return none }
   worst = try playhead.snapshot.worst_hold_up(subject)
   Jump { chosen_at: playhead.now, stuck_at: worst.from }
 }

@@ -31,20 +31,26 @@ pub spec fn HoldUp.is_same_as(self, other: HoldUp) -> Bool {
   identical(HoldUp { ..self, lost: 0 }, HoldUp { ..other, lost: 0 })
 }
 
-pub spec fn lost_by(all: [HoldUp], number: JobNumber) -> Quarters {
-  all.sum(each => if each.job == number { each.lost } else { 0 })
+pub spec fn lost_to(all: [HoldUp], number: JobNumber, cause: Activity) -> Quarters {
+  all.sum(each => if each.job == number and each.cause == cause { each.lost } else { 0 })
+}
+
+pub proof fn each_has_one_cause(all: [HoldUp], number: JobNumber) {
+  claim all.filter(each => each.job == number).sum(each => each.lost)
+    == Activity.all.sum(cause => lost_to(all, number, cause))
 }
 
 // Adds `elapsed` to the hold-up of each job that's stuck now, beginning one where there's none.
 pub fn record(edit all: List<HoldUp>, bindery: Shop, elapsed: Quarters) {
-  claim every each in bindery.jobs {
-    lost_by(all, each.ticket.number)
-      == lost_by(old all, each.ticket.number)
-        + if bindery.cause_of_delay(each) is none { 0 } else { elapsed }
-  }
-
   claim every number: JobNumber {
-    if bindery.find(number) is none { lost_by(all, number) == lost_by(old all, number) }
+    every cause: Activity {
+      is_stuck = any each in bindery.jobs {
+        each.ticket.number == number and bindery.cause_of_delay(each) == cause
+      }
+
+      lost_to(all, number, cause)
+        == lost_to(old all, number, cause) + if is_stuck { elapsed } else { 0 }
+    }
   }
 
   // A new hold-up is true of the shop as it is, and an old one's story is never rewritten.
@@ -78,14 +84,15 @@ pub fn record(edit all: List<HoldUp>, bindery: Shop, elapsed: Quarters) {
       }
     }
 
-    invariant every j, each in bindery.jobs {
-      lost_by(all, each.ticket.number)
-        == lost_by(old all, each.ticket.number)
-          + if j >= at or bindery.cause_of_delay(each) is none { 0 } else { elapsed }
-    }
-
     invariant every number: JobNumber {
-      if bindery.find(number) is none { lost_by(all, number) == lost_by(old all, number) }
+      every why: Activity {
+        is_counted = any j in 0..at {
+          bindery.jobs[j].ticket.number == number and bindery.cause_of_delay(bindery.jobs[j]) == why
+        }
+
+        lost_to(all, number, why)
+          == lost_to(old all, number, why) + if is_counted { elapsed } else { 0 }
+      }
     }
 
     cause = bindery.cause_of_delay(stuck) else continue

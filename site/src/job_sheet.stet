@@ -63,8 +63,7 @@ view Bookmarks(jump: Jump) {
 
 view Story(subject: Job, snapshot: Snapshot) {
   now = snapshot.shop.now
-
-  worst = if subject.lateness(now) > 0 { snapshot.worst_hold_up(subject) } else { none }
+  worst = snapshot.worst_hold_up(subject)
 
   if worst is some(hold_up) { <Obstacle lead="Got stuck" hold_up={hold_up}/> }
   if snapshot.current_hold_up(subject) is some(current) and worst != current {

@@ -1,9 +1,10 @@
 // Replays a log of events. All that the page shows comes from one Snapshot, which is built afresh
 // from the start of the log for each moment, so it can't matter how that moment was reached.
 import ./blame
-import ./calendar { Quarters, Time }
+import ./calendar { Time }
 import ./craft { JobNumber }
 import ./hold_ups { HoldUp }
+import ./hours { Activity }
 import ./job { Job }
 import ./notes { Note }
 import ./shop { Event, Shop }
@@ -20,25 +21,28 @@ pub type Snapshot {
   pub readonly usage: Usage = Usage(),
   written: List<Note> = [],
 }
-  // A job's hold-ups add up to its avoidable delay, and nothing is lost before it comes in.
+  // For each cause, a job's hold-ups add up to that line of its account.
   claim every each in @shop.jobs {
-    hold_ups.lost_by(@hold_ups, each.ticket.number) == avoidable_time(each)
+    every cause: Activity {
+      hold_ups.lost_to(@hold_ups, each.ticket.number, cause)
+        == if cause.is_avoidable() { each.history.time_in(cause) } else { 0 }
+    }
   }
+  // A job has lost nothing before it comes in.
   claim every number: JobNumber {
-    if @shop.find(number) is none { hold_ups.lost_by(@hold_ups, number) == 0 }
+    every cause: Activity {
+      if @shop.find(number) is none { hold_ups.lost_to(@hold_ups, number, cause) == 0 }
+    }
   }
 
-spec fn avoidable_time(subject: Job) -> Quarters {
-  history = subject.history
-  history.time_in(:dry_book) + history.time_in(:full_press) + history.time_in(:no_binder)
-}
-
-// The same, in terms of the list and the figure that a job's sheet is given.
+// So the list that a job's sheet is given adds up to the figure that it's given.
 pub proof fn hold_ups_add_up_to_the_avoidable_delay(snapshot: Snapshot, index: Size) {
   require index < snapshot.shop.jobs.size
 
   spec subject = snapshot.shop.jobs[index]
   claim snapshot.hold_ups_of(subject).sum(each => each.lost) == subject.hours().avoidable()
+
+  hold_ups.each_has_one_cause(snapshot.hold_ups, subject.ticket.number)
 }
 
 // The log needn't be in order of time. Entries with the same time happen in the order they're
@@ -95,7 +99,16 @@ pub fn Snapshot.current_hold_up(self, subject: Job) -> HoldUp? {
   hold_ups.latest_of(@hold_ups, subject.ticket.number)
 }
 
+// Where a late job got stuck, which is where choosing it jumps to. Returns none if it isn't late.
 pub fn Snapshot.worst_hold_up(self, subject: Job) -> HoldUp? {
+  spec ticket = subject.ticket
+  spec is_late = (subject.left_at() else @shop.now) > ticket.due
+  claim identical(
+    result,
+    if is_late { hold_ups.worst(@hold_ups, ticket.number, ticket.due) } else { none },
+  )
+
+  if subject.lateness(@shop.now) == 0 { return none }
   hold_ups.worst(@hold_ups, subject.ticket.number, subject.ticket.due)
 }
 
