@@ -1,5 +1,5 @@
 import test_tabs { css, open_tab }
-import ../browsing { scrub_to }
+import ../browsing { choose_late, scrub_to }
 import ../calendar { Time, hours_text, time_text }
 import ../hours { Activity, Hours }
 
@@ -179,5 +179,95 @@ test "the page's presses and rack agree with the second opinion at every quarter
       shown = tab.texts(css(".{press.name} p"))
       for line in expected_press(press, time) { expect shown.has(line) }
     }
+  }
+}
+
+// A run of working quarters that were all lost for one reason.
+data Wait { cause: Activity, from: Time, lost: Int }
+
+fn expected_waits(order: orders.Order) -> List<Wait> {
+  var waits = List<Wait>(), previous: Activity? = none
+  for time in calendar.start..calendar.end {
+    activity = expected_activity(order, time) else continue
+    if activity == :shut { continue }
+    if activity is :dry_book | :full_press | :no_binder {
+      if previous != activity { waits.push(Wait { cause: activity, from: time, lost: 0 }) }
+      waits[waits.size - 1].lost += 1
+    }
+
+    previous = activity
+  }
+
+  waits
+}
+
+// Each press or binder that was in the way as a wait began, and the book that had it.
+fn expected_blockers(order: orders.Order, wait: Wait) -> List<(Text, Text)> {
+  time = wait.from
+  own = all_spells.filter(spell => spell.job == order.number)
+  step = order.steps[own.count(spell => spell.over <= time)]
+  if wait.cause != :no_binder {
+    return step.presses.map(press => ("{press.label}", expected_press(press, time)[0]))
+  }
+
+  needs_emptying = own.any(spell => spell.dry <= time < spell.over)
+  Binder.all.filter(binder => needs_emptying or craft.can_do(binder, step.task)).map(binder => {
+    stint = all_stints.first_where(each => each.binder == binder and each.from <= time < each.until)
+      else panic("a binder was free")
+    ("{binder.label}", title_of(stint.job))
+  })
+}
+
+test "each job's sheet has the second opinion's account, hold-ups and blockers" with test_tabs {
+  set_time_limit(120s)
+  order = orders.all[each(0..14)]
+  tab = open_tab("/")
+  tab.click(css(".lane-{order.number} button"))
+  scrub_to(tab, calendar.end)
+
+  stay = List.filled_by(calendar.end, time => expected_activity(order, time))
+  lines: List<(Activity, Str)> = [
+    (:handwork, "Handwork"),
+    (:drying, "Usual drying"),
+    (:damp, "Added by the damp"),
+    (:dry_book, "No press: dry book in it"),
+    (:full_press, "No press: in proper use"),
+    (:no_binder, "No binder free"),
+    (:shut, "Shop shut"),
+  ]
+  expect tab.texts(css(".account .keyed dt")) == lines.map(line => "{line.1}")
+  expect tab.texts(css(".account .keyed dd"))
+    == lines.map(line => hours_text(stay.count(spent => spent == line.0)))
+
+  waits = expected_waits(order)
+  expect tab.texts(css(".hold-up .when")) == waits.map(wait => time_text(wait.from))
+  expect tab.texts(css(".hold-up .lost")) == waits.map(wait => hours_text(wait.lost))
+  for wait in reverse waits {
+    tab.click(css(".hold-up .when", text: time_text(wait.from)))
+    named = tab.texts(css(".obstacle.is-{wait.cause.name}:not(:has(+ .obstacle)) li"))
+    expected = expected_blockers(order, wait)
+    expect named.size == expected.size
+    for i, (needed, title) in expected {
+      expect named[i].contains(needed) and named[i].contains(title)
+    }
+  }
+}
+
+test "each late job jumps to the second opinion's longest wait before it was due" with test_tabs {
+  set_time_limit(120s)
+  late = orders.all.filter(
+    order => order.due < calendar.end and expected_activity(order, order.due) is not none
+  )
+  expect late.size == 5
+  tab = open_tab("/")
+  scrub_to(tab, calendar.end)
+  for order in late {
+    longest = expected_waits(order)
+        .filter(wait => wait.from < order.due)
+        .min_by(wait => (-wait.lost, wait.from))
+      else panic("nothing held it up")
+    choose_late(tab, order.title)
+    expect tab.attribute("Moment", "aria-valuetext") == time_text(longest.from)
+    tab.click("Back to the late jobs")
   }
 }
