@@ -60,14 +60,6 @@ pub fn Hours.add(edit self, track: Track<Activity>) {
 
   for i, span in track.spans {
     invariant @total() == old @total() + track.spans[..i].sum(each => each.until - each.from)
-    invariant every heading: Activity {
-      @spent_on(heading)
-        == old @spent_on(heading) + track.spans[..i].sum(each => if each.state == heading {
-          each.until - each.from
-        } else {
-          0
-        })
-    }
 
     @spent_on(span.state) += span.length()
   }

@@ -130,6 +130,8 @@ fn play(past: [Entry], now: Time) -> Snapshot {
   for i, entry in past {
     invariant snapshot.shop.now
       == if i == 0 { calendar.start } else { max(calendar.start, past[i - 1].at) }
+
+    // The snapshot depends on the entries so far, and not on where the replay is going to stop.
     invariant snapshot.is_replay_of(past[..i])
 
     snapshot.run_until(entry.at, proof_only(past[..i]))

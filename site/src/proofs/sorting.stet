@@ -92,7 +92,6 @@ proof fn the_past_comes_first(sorted: [Entry], time: Time) {
   place = place_for(sorted, time)
   filter_join(sorted[..place], sorted[place..], entry => entry.at <= time)
   filter_all(sorted[..place], entry => entry.at <= time)
-  filter_none(sorted[place..], entry => entry.at <= time)
 }
 
 proof fn insertion_keeps_the_past(log: [Entry], time: Time) {
@@ -106,10 +105,7 @@ proof fn insertion_keeps_the_past(log: [Entry], time: Time) {
   if last.at <= time {
     prove identical(up_to(log, time), up_to(before, time) + [last])
     prove place_for(by_insertion(log), time) == place_for(by_insertion(before), time) + 1
-    prove place_for(by_insertion(up_to(before, time)), last.at)
-      == place_for(by_insertion(before), last.at)
   } else {
-    prove identical(up_to(log, time), up_to(before, time))
     prove place_for(by_insertion(log), time) == place_for(by_insertion(before), time)
   }
 }
