@@ -24,27 +24,40 @@ Choose a late job to open its sheet. The replay jumps to the moment it got stuck
 
 ## The rules that it keeps
 
-These are proved, for any log of events that replays. A log with an impossible event panics.
+### Proved
+
+These hold for any log of events that replays, in any order. A log with an impossible event panics, which is checked as it runs.
 
 - **A job's handwork, drying and delay add up to its whole stay,** nights included (shop.stet). Time is kept in quarters of an hour, so no hours are rounded.
-- **Nothing from later in the log leaks in.** Two logs that agree up to a moment give identical snapshots of it (replay.stet). A snapshot is made from the log and the moment alone.
-- A quarter is classed as drying just when the book is wet, and as avoidable just when the shop is open and the job is neither wet nor in hand. A dry book is blamed just when the shop is open, the job is ready, every press that it could use is full, and one of them holds a dry book (waiting.stet). Adding each quarter to the right line of the account is only tested.
-- No press holds two books, and no binder has two in hand (shop.stet).
-- Fresh paste takes twice as long in damp air. While the air holds, the drying that remains counts down exactly (paste.stet).
-- Of a job's recorded hold-ups that began before it was due, none is longer than the one that's picked (hold_ups.stet). Recording them, and naming what was in the way, is only tested.
+- **Nothing from later in the log leaks into a snapshot.** Two logs that agree up to a moment give identical snapshots of it (replay.stet).
+- **Each quarter goes on the right line of the account.** It's drying just when the book is wet, and is put down to the damp once the paste has had its usual time. It's avoidable just when the shop is open and the job is neither wet nor in hand. A dry book is blamed just when the shop is open, the job is ready, every press that it could use is full, and one of them holds a dry book. The other headings have such claims too (waiting.stet). A quarter adds one to its line and to no other, and an event adds nothing (shop.stet). Each subtotal is made of its own lines (hours.stet).
+- **A job's hold-ups add up to its avoidable delay,** in all and for each cause (replay.stet).
+- **What a hold-up names was in the way at the moment that it jumps to.** A replay to that moment has the job stuck for that cause, with that same hold-up as its current one (replay.stet). Each book that's named is in a press that the job could use, and is wet, dry or going in, as it's said to be. Each binder who's named could do the work, and has that other book in hand. No such press is left out of a wait for a press, and no such binder out of a wait for a binder (blame.stet).
+- Of a late job's hold-ups that began before it was due, none is longer than the one that's picked. None is picked for a job that isn't late (hold_ups.stet, replay.stet).
+- No press holds two books, no binder has two in hand, and no two jobs have one number (shop.stet).
+- Fresh paste takes twice as long in damp air. While the air holds, the drying that remains counts down exactly, and when it turns, a fair quarter counts for two damp ones (paste.stet). Each wet book dries by the air of that quarter (shop.stet).
 
-These are only tested.
+The proofs stop at the snapshot, and none says what a view draws or where a click goes. They also take the opening hours, who can do what, and each job's stage as the code gives them.
 
-- The page shows the same played forward as scrubbed back, and the figures on it add up. Page tests also read back the presses, sheets, ledger, day book and timeline at chosen moments, against answers worked out from the log.
-- Every quarter of every job in the fortnight matches a slow second opinion that reads the log directly. No job in it waits for a binder while one who could do the work is idle.
-- The opening hours, lateness, the share of drying that's put down to the damp, and the controls.
+### Checked by the compiler
+
+No view can read the log, the order book or the damp's dates, or replay to another moment. Only playhead.stet may read and replay the log, by the `only` lines in package.stet. That it passes on nothing from later is only tested.
+
+### Only tested
+
+- **The page shows nothing from later.** It's compared with a page whose log stops at the moment on the clock: just before every event, on every job's sheet at 11:00 each day, and after each late job's jump. The sizes of the bars are compared only after the jumps.
+- The page shows the same played forward as scrubbed back, and the figures on it add up.
+- **A slow second opinion,** which reads the log directly, agrees on every quarter of every job in the fortnight. It agrees with the page on the presses and the rack at every quarter, on each job's final account, on where each hold-up begins and ends and what it names, and on each late job's jump.
+- **The presses and the rack across a turn of the air.** No paste in the fortnight is partway dry at a turn, so the page is given another log, in which two are.
+- "No binder free" is the heading for any avoidable wait that isn't for a press. In this fortnight, nobody who could do the work is idle during one. In another log, somebody could be.
+- How events move a job through its steps, the opening hours, how late a job is, and the controls. The ledger, day book and timeline are read back at chosen moments, against answers worked out from the log.
 
 ## The code
 
 It's all in site/src.
 
-- **The rules** are calendar, paste, craft, track, hours, job, waiting, shop, hold_ups, usage and replay.
-- **The invention** is orders, which has the jobs and the damp spell, and fortnight, which works through them to write the log.
+- **The rules** are calendar, paste, craft, track, hours, job, waiting, shop, hold_ups, usage and replay. blame and proofs/ are only for their proofs.
+- **The invention** is in invention/. orders has the jobs and the damp spell, and fortnight works through them to write the log. The page gets that from archive, where a test can put another.
 - **The state** is playhead and choice.
 - **The views** start at app, with help from scale, lanes, notes and wording.
 
