@@ -47,7 +47,7 @@ No view can read the log, the order book or the damp's dates, or replay to anoth
 
 - **The page shows nothing from later.** It's compared with a page whose log stops at the moment on the clock: just before every event, on every job's sheet at 11:00 each day, and after each late job's jump. The sizes of the bars are compared only after the jumps.
 - The page shows the same played forward as scrubbed back, and the figures on it add up.
-- **A slow second opinion,** which reads the log directly, agrees on every quarter of every job in the fortnight. It agrees with the page on the presses and the rack at every quarter, on each job's final account, on where each hold-up begins and ends and what it names, and on each late job's jump.
+- **A slow second opinion,** which reads the log directly, agrees on every quarter of every job in the fortnight. It agrees with the page on the presses and the rack at every quarter, on each job's final account, on when each hold-up begins, what it loses and what it names, and on each late job's jump.
 - **The presses and the rack across a turn of the air.** No paste in the fortnight is partway dry at a turn, so the page is given another log, in which two are.
 - "No binder free" is the heading for any avoidable wait that isn't for a press. In this fortnight, nobody who could do the work is idle during one. In another log, somebody could be.
 - How events move a job through its steps, the opening hours, how late a job is, and the controls. The ledger, day book and timeline are read back at chosen moments, against answers worked out from the log.
