@@ -1,4 +1,5 @@
 import ./calendar { november }
+import ./drawn_logs { Moves, log_of }
 import ./invention/fortnight
 import ./replay
 import ./samples { blocked_press }
@@ -38,5 +39,21 @@ test "a job's hold-ups add up to its avoidable delay" {
     own = snapshot.hold_ups.filter(hold_up => hold_up.job == subject.ticket.number)
     expect own.sum(hold_up => hold_up.lost) == subject.hours().avoidable()
     expect own.all(hold_up => not hold_up.blockers.is_empty())
+  }
+}
+
+test "in any log, a hold-up loses the working quarters straight after it begins" (moves: Moves) {
+  snapshot = replay.at(log_of(moves), calendar.end)
+  for subject in snapshot.shop.jobs {
+    for hold_up in snapshot.hold_ups_of(subject) {
+      var unbroken = 0
+      for span in subject.history.spans {
+        if span.until <= hold_up.from or span.state == :shut { continue }
+        if span.state != hold_up.cause { break }
+        unbroken += span.until - max(span.from, hold_up.from)
+      }
+
+      expect hold_up.lost <= unbroken
+    }
   }
 }
