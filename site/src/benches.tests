@@ -52,3 +52,11 @@ test "nothing is stuck at night, or when every job is in hand or drying" {
   expect morning.texts(css(".benches dd"))[2] == "free"
   expect morning.is_visible("Nothing. Every job is in hand or drying.")
 }
+
+// Only Ruth mends.
+test "a wait's heading doesn't deny that Ivy is free" {
+  tab = open_at(2, 12)
+  expect tab.texts(css(".benches dd"))[2] == "free"
+  expect tab.texts(css(".stuck li > *"))
+    == ["Family Bible waits for mending", "Waiting for a binder"]
+}

@@ -1,7 +1,11 @@
 import test_tabs { css, open_tab, wait }
-import ./browsing { choose_late, clock, open_at, scrub }
+import ./archive { Archive }
+import ./browsing { choose_late, clock, open_at, open_log, scrub }
+import ./calendar { november }
+import ./replay { Entry }
+import ./samples { casing_in, sewing, ticket }
 
-with test_tabs
+with test_tabs, Archive = archive.Invented {}
 
 test "the late jobs are listed with the most overdue first" {
   tab = open_tab("/")
@@ -129,4 +133,16 @@ test "a job is no longer called stuck once it moves" {
   scrub(tab, 5, 16, minutes: 15)
   expect tab.count(css(".obstacle")) == 0
   expect tab.texts(css(".hold-up .lost")) == ["1¾ h", "2¼ h", "8¼ h"]
+}
+
+// Ivy is free too, but doesn't case in.
+test "a binder who could have begun, and didn't, is named" {
+  tab = open_log([
+    Entry { at: november(2, 8), event: :booked(ticket(1, [casing_in(4)], due: november(3, 8))) },
+    Entry { at: november(2, 8), event: :booked(ticket(2, [sewing])) },
+    Entry { at: november(2, 8), event: :began(2, :ruth, none) },
+  ])
+  choose_late(tab, "Atlas")
+  expect tab.texts(css(".obstacle li"))
+    == ["Ruth was sewing Bible.", "Tomas was free, but hadn’t begun."]
 }
