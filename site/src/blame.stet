@@ -1,6 +1,6 @@
 // What it means for a hold-up to tell the truth. This is only for proofs, and is worded from the
 // jobs' stages, so that it shares no search with the code in hold_ups.stet.
-import ./craft { Press }
+import ./craft { Binder, Press }
 import ./hold_ups { Blocker, HoldUp }
 import ./hours { Activity }
 import ./job { Job }
@@ -17,7 +17,7 @@ pub spec fn is_true_of(hold_up: HoldUp, bindery: Shop) -> Bool {
   }
 }
 
-// All that's named is in the way, and all that's in the way is named.
+// Something is named, all that's named is in the way, and all that's in the way is named.
 pub spec fn are_to_blame(named: [Blocker], bindery: Shop, stuck: Job, cause: Activity) -> Bool {
   opaque
 
@@ -27,7 +27,10 @@ pub spec fn are_to_blame(named: [Blocker], bindery: Shop, stuck: Job, cause: Act
     }
   }
 
-  are_real and fit_the_cause(named, cause) and leave_nothing_out(named, bindery, stuck, cause)
+  named.size > 0
+    and are_real
+    and fit_the_cause(named, cause)
+    and leave_nothing_out(named, stuck, cause)
 }
 
 // Another job has the blocker's press or binder, and the stuck job could use it.
@@ -52,14 +55,14 @@ spec fn describes(blocker: Blocker, other: Job, air_now: Air) -> Bool {
 spec fn fit_the_cause(named: [Blocker], cause: Activity) -> Bool {
   has_dry_book = any blocker in named { blocker is :dry_book(_, _, _) }
   has_dry_book == (cause == :dry_book)
-    and every blocker in named { (blocker is :busy(_, _, _)) == (cause == :no_binder) }
+    and every blocker in named { (binder_of(blocker) is not none) == (cause == :no_binder) }
 }
 
-spec fn leave_nothing_out(named: [Blocker], bindery: Shop, stuck: Job, cause: Activity) -> Bool {
+spec fn leave_nothing_out(named: [Blocker], stuck: Job, cause: Activity) -> Bool {
   if cause == :no_binder {
-    every other in bindery.jobs {
-      if other.binder() is some(binder) and stuck.work().suits(binder) {
-        any blocker in named { blocker is :busy(who, _, _) and who == binder }
+    every binder: Binder {
+      if stuck.work().suits(binder) {
+        any blocker in named { binder_of(blocker) == binder }
       }
     }
   } else {
@@ -74,4 +77,8 @@ spec fn press_of(blocker: Blocker) -> Press? {
     :dry_book(press, _, _) | :wet_book(press, _, _) | :loading(press, _) => press
     :busy(_, _, _) => none
   }
+}
+
+spec fn binder_of(blocker: Blocker) -> Binder? {
+  if blocker is :busy(binder, _, _) { binder } else { none }
 }

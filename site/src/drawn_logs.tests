@@ -35,7 +35,10 @@ pub fn log_of(moves: [Move]) -> List<Entry> {
     for _ in 0..move.pause.quarters { bindery.pass_quarter() }
 
     var events: List<Event> = [next_event(bindery, Int(move.book) + 1, move.binder)]
-    if move.turns_air { events.push(:air_turned(if bindery.air == :fair { :damp } else { :fair })) }
+    if move.turns_air {
+      events.push(:air_turned(if bindery.air == :fair { :damp } else { :fair }))
+    }
+
     for event in events {
       bindery.apply(event) catch _ { continue }
       log.push(Entry { at: bindery.now, event })
