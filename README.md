@@ -32,7 +32,7 @@ These hold for any log of events that replays, in any order. A log with an impos
 - **Nothing from later in the log leaks into a snapshot.** Two logs that agree up to a moment give identical snapshots of it (replay.stet).
 - **Each quarter goes on the right line of the account.** It's drying just when the book is wet, and is put down to the damp once the paste has had its usual time. It's avoidable just when the shop is open and the job is neither wet nor in hand. A dry book is blamed just when the shop is open, the job is ready, every press that it could use is full, and one of them holds a dry book. The other headings have such claims too (waiting.stet). A quarter adds one to its line and to no other, and an event adds nothing (shop.stet). Each subtotal is made of its own lines (hours.stet).
 - **A job's hold-ups add up to its avoidable delay,** in all and for each cause (replay.stet).
-- **What a hold-up names was in the way at the moment that it jumps to.** A replay to that moment has the job stuck for that cause, with that same hold-up as its current one (replay.stet). Each book that's named is in a press that the job could use, and is wet, dry or going in, as it's said to be. Each binder who's named could do the work, and has that other book in hand. No such press is left out of a wait for a press, and no such binder out of a wait for a binder (blame.stet).
+- **What a hold-up names was in the way at the moment that it jumps to.** A replay to that moment has the job stuck for that cause, with that same hold-up as its current one (replay.stet). Each book that's named is in a press that the job could use, and is wet, dry or going in, as it's said to be. Each binder who's named could do the work, and has that other book in hand or is free, as is said. Something is always named. No such press is left out of a wait for a press, and no such binder out of a wait for a binder (blame.stet).
 - Of a late job's hold-ups that began before it was due, none is longer than the one that's picked. None is picked for a job that isn't late (hold_ups.stet, replay.stet).
 - No press holds two books, no binder has two in hand, and no two jobs have one number (shop.stet).
 - Fresh paste takes twice as long in damp air. While the air holds, the drying that remains counts down exactly, and when it turns, a fair quarter counts for two damp ones (paste.stet). Each wet book dries by the air of that quarter (shop.stet).
@@ -49,7 +49,7 @@ No view can read the log, the order book or the damp's dates, or replay to anoth
 - The page shows the same played forward as scrubbed back, and the figures on it add up.
 - **A slow second opinion,** which reads the log directly, agrees on every quarter of every job in the fortnight. It agrees with the page on the presses and the rack at every quarter, on each job's final account, on when each hold-up begins, what it loses and what it names, and on each late job's jump.
 - **The presses and the rack across a turn of the air.** No paste in the fortnight is partway dry at a turn, so the page is given another log, in which two are.
-- "No binder free" is the heading for any avoidable wait that isn't for a press. In this fortnight, nobody who could do the work is idle during one. In another log, somebody could be.
+- In this fortnight, no job waits for a binder while one who could do the work is idle.
 - How events move a job through its steps, the opening hours, how late a job is, and the controls. The ledger, day book and timeline are read back at chosen moments, against answers worked out from the log.
 
 ## The code

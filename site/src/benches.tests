@@ -19,7 +19,7 @@ test "everyone is busy, and three jobs are stuck all the same" {
     "Kitchen Notebook waits for casing in",
   ]
   expect tab.texts(css(".stuck small"))
-    == ["No binder free", "No binder free", "No press: dry book in it"]
+    == ["Waiting for a binder", "Waiting for a binder", "No press: dry book in it"]
 }
 
 // The notebook's case was made by 12:15, and its hour takes two in the damp.

@@ -22,8 +22,12 @@ pub spec fn are_to_blame(named: [Blocker], bindery: Shop, stuck: Job, cause: Act
   opaque
 
   are_real = every blocker in named {
-    any other in bindery.jobs {
-      is_in_the_way(other, stuck, blocker) and describes(blocker, other, bindery.air)
+    if blocker is :idle(binder) {
+      stuck.work().suits(binder) and every other in bindery.jobs { other.binder() != binder }
+    } else {
+      any other in bindery.jobs {
+        is_in_the_way(other, stuck, blocker) and describes(blocker, other, bindery.air)
+      }
     }
   }
 
@@ -39,6 +43,7 @@ spec fn is_in_the_way(other: Job, stuck: Job, blocker: Blocker) -> Bool {
     :dry_book(press, _, _) | :wet_book(press, _, _) | :loading(press, _) =>
       other.press() == press and stuck.step().presses.has(press)
     :busy(binder, _, _) => other.binder() == binder and stuck.work().suits(binder)
+    :idle(_) => false
   }
 }
 
@@ -49,6 +54,7 @@ spec fn describes(blocker: Blocker, other: Job, air_now: Air) -> Bool {
       title == other.ticket.title and other.stage is :drying(_, _) and air == air_now
     :loading(_, title) => title == other.ticket.title and other.stage is :in_hand(_, _)
     :busy(_, title, work) => title == other.ticket.title and work == other.work()
+    :idle(_) => false
   }
 }
 
@@ -75,10 +81,13 @@ spec fn leave_nothing_out(named: [Blocker], stuck: Job, cause: Activity) -> Bool
 spec fn press_of(blocker: Blocker) -> Press? {
   match blocker {
     :dry_book(press, _, _) | :wet_book(press, _, _) | :loading(press, _) => press
-    :busy(_, _, _) => none
+    :busy(_, _, _) | :idle(_) => none
   }
 }
 
 spec fn binder_of(blocker: Blocker) -> Binder? {
-  if blocker is :busy(binder, _, _) { binder } else { none }
+  match blocker {
+    :busy(binder, _, _) | :idle(binder) => binder
+    else => none
+  }
 }

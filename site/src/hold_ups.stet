@@ -13,6 +13,7 @@ pub type Blocker =
   | wet_book(Press, title: Text, air: Air)
   | loading(Press, title: Text)
   | busy(Binder, title: Text, work: Work)
+  | idle(Binder)
 
 // A wait for one step with one cause. It runs on across a night, though only the hours when the
 // shop is open are `lost`. `blockers` are what was in the way when it began.
@@ -157,14 +158,14 @@ fn blockers(bindery: Shop, stuck: Job, cause: Activity) -> List<Blocker> {
     able = Binder.all.filter(binder => stuck.work().suits(binder))
     prove every binder: Binder { Binder.all.has(binder) }
     prove every binder: Binder { able.has(binder) == stuck.work().suits(binder) }
-    able.filter_map(binder => busy_binder(bindery, binder))
+    able.map(binder => awaited_binder(bindery, binder))
   } else {
     stuck.step().presses.filter_map(press => full_press(bindery, press))
   }
 }
 
-fn busy_binder(bindery: Shop, binder: Binder) -> Blocker? {
-  other = try waiting.in_hands_of(bindery.jobs, binder)
+fn awaited_binder(bindery: Shop, binder: Binder) -> Blocker {
+  other = waiting.in_hands_of(bindery.jobs, binder) else return :idle(binder)
   :busy(binder, other.ticket.title, other.work())
 }
 

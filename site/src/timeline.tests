@@ -13,7 +13,7 @@ test "each lane has what its job, press or binder has done so far" {
   ].map(bar => tab.attribute(css(".{bar}"), "data-tip") else "")
   expect tips == [
     "Usual drying · 2 h from Mon 2, 11:45",
-    "No binder free · 1 h from Mon 2, 14:00",
+    "Waiting for a binder · 1 h from Mon 2, 14:00",
     "Lichen Thesis dry, but not taken out · ¼ h from Mon 2, 13:45",
     "Tomas emptying the lying press of Lichen Thesis · ¼ h from Mon 2, 13:45",
   ]

@@ -10,7 +10,7 @@ pub table heading(activity: Activity) -> Str {
   :damp       => "Added by the damp"
   :dry_book   => "No press: dry book in it"
   :full_press => "No press: in proper use"
-  :no_binder  => "No binder free"
+  :no_binder  => "Waiting for a binder"
   :shut       => "Shop shut"
 }
 
@@ -37,6 +37,7 @@ pub fn blocker(in_the_way: Blocker) -> Text {
     :wet_book(press, title, air) => "{title} was drying in the {press.label}, in {air.name} air."
     :loading(press, title) => "{title} was going into the {press.label}."
     :busy(binder, title, work) => "{binder.label} was {doing(work)} {title}."
+    :idle(binder) => "{binder.label} was free, but hadn’t begun."
   }
 }
 

@@ -232,7 +232,7 @@ test "each job's sheet has the second opinion's account, hold-ups and blockers" 
     (:damp, "Added by the damp"),
     (:dry_book, "No press: dry book in it"),
     (:full_press, "No press: in proper use"),
-    (:no_binder, "No binder free"),
+    (:no_binder, "Waiting for a binder"),
     (:shut, "Shop shut"),
   ]
   expect tab.texts(css(".account .keyed dt")) == lines.map(line => "{line.1}")
