@@ -146,3 +146,15 @@ test "a binder who could have begun, and didn't, is named" {
   expect tab.texts(css(".obstacle li"))
     == ["Ruth was sewing Bible.", "Tomas was free, but hadn’t begun."]
 }
+
+// Its case was dry at 14:15 on Tuesday, and both presses were full until the moment jumped to.
+test "a jump into the middle of a wait says when the wait began" {
+  tab = open_tab("/")
+  choose_late(tab, "Kitchen Notebook")
+  expect tab.texts(css(".obstacle strong, .obstacle .since")) == [
+    "Stuck from Wed 11, 13:00, waiting for casing in",
+    "It had already been waiting since Tue 10, 14:15.",
+  ]
+  tab.click("When you chose it")
+  expect tab.count(css(".since", text: "It had already been waiting since Tue 10, 14:15.")) == 2
+}
