@@ -201,6 +201,17 @@ fn expected_waits(order: orders.Order) -> List<Wait> {
   waits
 }
 
+// The first working quarter since the job came in, or was last in hand or drying.
+fn expected_since(order: orders.Order, wait: Wait) -> Time {
+  var since = wait.from
+  for time in reverse order.arrives..wait.from {
+    if expected_activity(order, time) is some(:handwork | :drying | :damp) { break }
+    if is_working_hour(time) { since = time }
+  }
+
+  since
+}
+
 // Each press or binder that was in the way as a wait began, and the book that had it.
 fn expected_blockers(order: orders.Order, wait: Wait) -> List<(Text, Text)> {
   time = wait.from
@@ -244,7 +255,13 @@ test "each job's sheet has the second opinion's account, hold-ups and blockers" 
   expect tab.texts(css(".hold-up .lost")) == waits.map(wait => hours_text(wait.lost))
   for wait in reverse waits {
     tab.click(css(".hold-up .when", text: time_text(wait.from)))
-    named = tab.texts(css(".obstacle.is-{wait.cause.name}:not(:has(+ .obstacle)) li"))
+    obstacle = ".obstacle.is-{wait.cause.name}:not(:has(+ .obstacle))"
+    since = expected_since(order, wait)
+    dated = if since == wait.from { "strong" } else { ".since" }
+    expect tab.count(css("{obstacle} .since")) == if since == wait.from { 0 } else { 1 }
+    expect tab.has_text(css("{obstacle} {dated}"), time_text(since))
+
+    named = tab.texts(css("{obstacle} li"))
     expected = expected_blockers(order, wait)
     expect named.size == expected.size
     for i, (needed, title) in expected {
