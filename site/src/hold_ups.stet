@@ -137,6 +137,14 @@ fn HoldUp.goes_on(self, stuck: Job, cause: Activity) -> Bool {
   @step_index == stuck.step_index and @work == stuck.work() and @cause == cause
 }
 
+// When the job began to wait for this work, which may have been for another cause.
+pub fn HoldUp.waiting_since(self, all: [HoldUp]) -> Time {
+  first = all.first_where(
+    each => each.job == @job and each.step_index == @step_index and each.work == @work
+  ) else panic("the hold-up isn't one of these")
+  first.from
+}
+
 // Where a job got stuck. A hold-up that began once it was already due can't be why it was late.
 pub fn worst(all: [HoldUp], number: JobNumber, due: Time) -> HoldUp? {
   claim (result is none) == every other in all { other.job != number or other.from >= due }

@@ -18,6 +18,7 @@ p { margin: 0; font-size: 0.8rem; }
 
 .obstacle { margin-top: 0.6rem; padding: 0.55rem 0.75rem; border: 1px solid var(--fill); background: var(--sheet); }
 .obstacle ul { margin: 0.25rem 0 0; padding: 0; font: 1.02rem/1.3 var(--font-heading); list-style: none; }
+.since { margin-top: 0.25rem; }
 
 .hold-up {
   display: grid;

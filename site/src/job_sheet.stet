@@ -63,11 +63,12 @@ view Bookmarks(jump: Jump) {
 
 view Story(subject: Job, snapshot: Snapshot) {
   now = snapshot.shop.now
+  all = snapshot.hold_ups_of(subject)
   worst = snapshot.worst_hold_up(subject)
 
-  if worst is some(hold_up) { <Obstacle lead="Got stuck" hold_up={hold_up}/> }
+  if worst is some(hold_up) { <Obstacle lead="Got stuck" hold_up={hold_up} all={all}/> }
   if snapshot.current_hold_up(subject) is some(current) and worst != current {
-    <Obstacle lead="Stuck from" hold_up={current}/>
+    <Obstacle lead="Stuck from" hold_up={current} all={all}/>
   }
 
   <h4>"Its hours up to {time_text(subject.left_at() else now)}"</h4>
@@ -76,16 +77,21 @@ view Story(subject: Job, snapshot: Snapshot) {
     stay={subject.stay(now)}
     stay_label={if subject.left_at() is none { "Stay so far" } else { "Whole stay" }}
   />
-  <HoldUps all={snapshot.hold_ups_of(subject)}/>
+  <HoldUps all={all}/>
 }
 
-view Obstacle(lead: Str, hold_up: HoldUp) {
+view Obstacle(lead: Str, hold_up: HoldUp, all: List<HoldUp>) {
+  since = hold_up.waiting_since(all)
+
   <div class="obstacle is-{hold_up.cause.name}">
     <strong>"{lead} {time_text(hold_up.from)}, waiting {wording.awaited(hold_up.work)}"</strong>
     <p class="keyed">{wording.heading(hold_up.cause)}</p>
     <ul>
       for i, blocker in hold_up.blockers key i { <li>{wording.blocker(blocker)}</li> }
     </ul>
+    if since < hold_up.from {
+      <p class="since">"It had already been waiting since {time_text(since)}."</p>
+    }
   </div>
 }
 
