@@ -1,7 +1,12 @@
 import test_tabs { css }
-import ./browsing { clock, open_at }
+import ./archive { Archive }
+import ./browsing { clock, open_at, open_log }
+import ./calendar { november }
+import ./craft { Step }
+import ./replay { Entry }
+import ./samples { ticket }
 
-with test_tabs
+with test_tabs, Archive = archive.Invented {}
 
 test "the day book ends at the playhead, and each line leads to its moment" {
   tab = open_at(13, 12, minutes: 15)
@@ -28,4 +33,21 @@ test "the day book notes new jobs and the weather" {
   lines = tab.texts(css(".note"))
   expect lines[0] == "15:00 The damp lifted."
   expect lines.has("14:00 Bee Journals came in, due Thu 19, 17:00.")
+}
+
+test "the day book has what happened at the weekend" {
+  backing = Step { task: :back, handwork: 4, drying: 40 }
+  tab = open_log([
+    Entry { at: november(6, 15), event: :booked(ticket(1, [backing])) },
+    Entry { at: november(6, 15), event: :began(1, :ruth, none) },
+    Entry { at: november(6, 16), event: :finished(1) },
+    Entry { at: november(8, 20), event: :air_turned(:damp) },
+  ])
+  tab.click("Day book")
+  expect tab.texts(css(".day-book h3, .note"))[..4] == [
+    "Sunday 8 November",
+    "20:00 A damp spell set in. Paste takes twice as long.",
+    "Saturday 7 November",
+    "02:00 Atlas left on time.",
+  ]
 }
