@@ -3,6 +3,7 @@ import ./archive { Archive }
 import ./browsing { clock, open_at, open_log }
 import ./calendar { november }
 import ./craft { Step }
+import ./drawn_logs { Moves, log_of }
 import ./replay { Entry }
 import ./samples { ticket }
 
@@ -50,4 +51,22 @@ test "the day book has what happened at the weekend" {
     "Saturday 7 November",
     "02:00 Atlas left on time.",
   ]
+}
+
+test "in any log, each event and each job that leaves has a line, under its own day" (
+  moves: Moves,
+) {
+  set_time_limit(120s)
+  log = log_of(moves)
+  leavings = replay.at(log, calendar.end).shop.jobs.filter_map(each => each.left_at())
+  var expected = List<Text>()
+  for time in (log.map(entry => entry.at) + leavings).sorted().reversed() {
+    if not expected.has(calendar.date_text(time)) { expected.push(calendar.date_text(time)) }
+    expected.push(calendar.clock_text(time))
+  }
+
+  tab = open_log(log)
+  tab.click("Day book")
+  tab.click("Go to the end")
+  expect tab.texts(css(".day-book h3, .note .muted")) == expected
 }
