@@ -4,17 +4,18 @@ import ./notes { Note }
 import ./playhead
 
 pub view DayBook(written: List<Note>) {
+  latest_first = written.reversed()
+
   <div class="day-book" tabindex="-1">
-    for opening in calendar.openings.reversed() {
-      that_day = written.filter(note => calendar.date(note.at) == calendar.date(opening))
-      if not that_day.is_empty() { <Day opening={opening} written={that_day.reversed()}/> }
+    for date in Set.of(latest_first.map(note => calendar.date(note.at))) {
+      <Day date={date} written={latest_first.filter(note => calendar.date(note.at) == date)}/>
     }
   </div>
 }
 
-view Day(opening: calendar.Time, written: List<Note>) {
+view Day(date: Int, written: List<Note>) {
   <section>
-    <h3>{calendar.date_text(opening)}</h3>
+    <h3>{calendar.date_text(calendar.november(date, 0))}</h3>
     <div>
       for i, note in written key written.size - i {
         <button class="plain note" on.click={playhead.go_to(note.at)}>
