@@ -2,7 +2,8 @@ import test_tabs { css }
 import ./archive { Archive }
 import ./browsing { open_at, open_log, scrub, scrub_to }
 import ./calendar { november }
-import ./samples { turning_air }
+import ./replay { Entry }
+import ./samples { gluing, ticket, turning_air }
 
 with test_tabs, Archive = archive.Invented {}
 
@@ -77,4 +78,15 @@ test "a press that's being loaded gives its time in fair air, before, during and
     expect tab.texts(css(".lying p"))
       == ["Cookbook", "Ivy is gluing", "Then 2 h to dry in fair air"]
   }
+}
+
+test "nobody is at work on a press once they've gone home" {
+  tab = open_log([
+    Entry { at: november(2, 16), event: :booked(ticket(1, [gluing(8)])) },
+    Entry { at: november(2, 16, minutes: 30), event: :began(1, :ivy, :lying) },
+  ])
+  scrub(tab, 2, 23)
+  expect tab.texts(css(".lying strong")) == ["Left until opening"]
+  scrub(tab, 3, 8)
+  expect tab.texts(css(".lying strong")) == ["Ivy is gluing"]
 }
