@@ -2,6 +2,8 @@ import test_tabs { css }
 import ./archive { Archive }
 import ./browsing { open_at, open_log, scrub, scrub_to }
 import ./calendar { november }
+import ./craft { Binder }
+import ./drawn_logs { Moves, log_of }
 import ./replay { Entry }
 import ./samples { gluing, ticket, turning_air }
 
@@ -89,4 +91,19 @@ test "nobody is at work on a press once they've gone home" {
   expect tab.texts(css(".lying strong")) == ["Left until opening"]
   scrub(tab, 3, 8)
   expect tab.texts(css(".lying strong")) == ["Ivy is gluing"]
+}
+
+test "in any log, a press names a binder just when their bench has its book" (moves: Moves) {
+  set_time_limit(120s)
+  tab = open_log(log_of(moves))
+  for hours in [7, 8] {
+    scrub(tab, 13, hours)
+    benches = tab.texts(css(".benches dd"))
+    cards = tab.texts(css(".press"))
+    for i, title in tab.texts(css(".contents")) {
+      for binder in Binder.all {
+        expect cards[i].contains(binder.label) == benches[Int(binder)].ends_with(title)
+      }
+    }
+  }
 }
