@@ -1,6 +1,6 @@
 // What's in each press, and how much drying remains.
-import ./calendar { hours_text, time_text }
-import ./craft { Press }
+import ./calendar { Time, hours_text, time_text }
+import ./craft { Binder, Press }
 import ./job { Job }
 import ./press_drawing { PressDrawing }
 import ./shop { Shop }
@@ -49,16 +49,20 @@ view Progress(book: Job, bindery: Shop) {
     </p>
     <p class="muted">
       if book.binder() is some(binder) {
-        "{binder.label} is taking it out"
+        {at_work(binder, "taking it out", bindery.now)}
       } else {
         "Nobody has taken it out"
       }
     </p>
   } else if book.binder() is some(binder) {
     <Gauge percent={0}/>
-    <p><strong>"{binder.label} is {book.step().task.noun}"</strong></p>
+    <p><strong>{at_work(binder, book.step().task.noun, bindery.now)}</strong></p>
     <p class="muted">"Then {hours_text(book.step().drying)} to dry in fair air"</p>
   }
+}
+
+fn at_work(binder: Binder, doing: Str, now: Time) -> Text {
+  if calendar.is_open(now) { "{binder.label} is {doing}" } else { "Left until opening" }
 }
 
 view Gauge(percent: Int) {
