@@ -1,5 +1,6 @@
+import tasks
 import ./calendar { november }
-import ./samples { blocked_press }
+import ./samples { blocked_press, sewing, ticket }
 
 test "an event shows from its own moment, and not a quarter sooner" {
   expect at(blocked_press(), november(2, 8, minutes: 45)).shop.jobs[2].left_at() is none
@@ -19,4 +20,14 @@ test "a log may be empty, or out of order" {
   expect at([], calendar.end).shop.hours().total() == 0
   latest_first = blocked_press().sorted_by(entry => -entry.at)
   expect at(latest_first, calendar.end) == at(blocked_press(), calendar.end)
+}
+
+fn stay_if_booked_at(time: Time) -> Int {
+  log = [Entry { at: time, event: :booked(ticket(1, [sewing])) }]
+  tasks.isolated(() => at(log, november(2, 9)).shop.jobs[0].stay(november(2, 9)))
+}
+
+test "an event from before the fortnight is refused, and not moved to its first morning" {
+  expect stay_if_booked_at(november(2, 8)) == 4
+  expect stay_if_booked_at(november(2, 7, minutes: 45)) fails _
 }
