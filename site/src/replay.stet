@@ -150,7 +150,9 @@ fn Snapshot.apply(edit self, event: Event) {
 
 fn Snapshot.run_until(edit self, time: Time, done: ProofOnly<List<Entry>>) {
   proved require @shop.now >= calendar.start and @is_replay_of(done)
-  claim @shop.now == max(old @shop.now, time)
+
+  // So each event is applied at its own moment.
+  claim @shop.now == time
   claim @is_replay_of(done)
 
   while @shop.now < time { @pass_quarter() }
