@@ -128,8 +128,7 @@ fn play(past: [Entry], now: Time) -> Snapshot {
 
   var snapshot = Snapshot { shop: Shop() }
   for i, entry in past {
-    invariant snapshot.shop.now
-      == if i == 0 { calendar.start } else { max(calendar.start, past[i - 1].at) }
+    invariant snapshot.shop.now == if i == 0 { calendar.start } else { past[i - 1].at }
 
     // The snapshot depends on the entries so far, and not on where the replay is going to stop.
     invariant snapshot.is_replay_of(past[..i])
@@ -155,6 +154,7 @@ fn Snapshot.run_until(edit self, time: Time, done: ProofOnly<List<Entry>>) {
   claim @shop.now == time
   claim @is_replay_of(done)
 
+  if time < @shop.now { panic("the log has an event from before the fortnight") }
   while @shop.now < time { @pass_quarter() }
 }
 

@@ -1,3 +1,4 @@
+import sim
 import tasks
 import ./calendar { november }
 import ./samples { blocked_press, sewing, ticket }
@@ -29,5 +30,6 @@ fn stay_if_booked_at(time: Time) -> Int {
 
 test "an event from before the fortnight is refused, and not moved to its first morning" {
   expect stay_if_booked_at(november(2, 8)) == 4
+  sim.allow_panics(1)
   expect stay_if_booked_at(november(2, 7, minutes: 45)) fails _
 }
