@@ -41,3 +41,9 @@ test "Escape closes the help, and then the job sheet" {
   tab.press("escape")
   expect not tab.is_visible("Job sheet")
 }
+
+test "the up arrow moves the scrubber on from opening" {
+  tab = open_at(4, 8)
+  tab.press_in("Moment", "up")
+  expect clock(tab) == "Wednesday 4 November 08:15"
+}
