@@ -1,5 +1,5 @@
 import test_tabs { open_tab, wait }
-import ./browsing { choose_late, clock, open_at }
+import ./browsing { choose_late, clock, open_at, scrub_to }
 
 with test_tabs
 
@@ -46,4 +46,16 @@ test "the up arrow moves the scrubber on from opening" {
   tab = open_at(4, 8)
   tab.press_in("Moment", "up")
   expect clock(tab) == "Wednesday 4 November 08:15"
+}
+
+test "each arrow moves the scrubber by a quarter, at any time of the day or night" {
+  set_time_limit(120s)
+  (key, length) = each(("up", 1), ("right", 1), ("down", -1), ("left", -1))
+  from = calendar.november(4, 12)
+  tab = open_tab("/")
+  scrub_to(tab, from)
+  for presses in 1..=day {
+    tab.press_in("Moment", key)
+    expect tab.attribute("Moment", "aria-valuetext") == calendar.time_text(from + presses * length)
+  }
 }
