@@ -46,6 +46,9 @@ view Scrubber(snapshot: Snapshot) {
       value={scale.position(now)}
       on.pointerdown={playhead.go_to(playhead.now)}
       on.input={playhead.go_to(scale.time_at(value))}
+      // By day, one of the slider's own notches is less than a quarter.
+      on.keydown.up.prevent={playhead.step(1)}
+      on.keydown.down.prevent={playhead.step(-1)}
     />
   </div>
 }
