@@ -29,3 +29,20 @@ test "tabbing back up to the records' tabs brings them into sight" {
   expect tab.is_focused("Timeline")
   expect is_below_the_bar(tab, "Timeline")
 }
+
+test "every control is clear of the bar when it's tabbed back to" {
+  set_time_limit(120s)
+  (width, record) = each((1280, "Timeline"), (700, "Ledger"), (320, "Timeline"))
+  tab = open_tab("/")
+  tab.resize(width, 560)
+  tab.click(record)
+  if each(false, true) { choose_late(tab, "Wedding Album") }
+  tab.focus(css(".jobs .lane:last-child button, .ledger tbody tr:last-child button"))
+  tab.scroll_by(css(".clock"), 0.0, 5000.0)
+  expect tab.count(css("main :focus")) == 1
+  while tab.count(css("main :focus")) == 1 {
+    // A panel may be taller than the window, so only buttons have to show in full.
+    if tab.count(css("button:focus")) == 1 { expect is_below_the_bar(tab, css("button:focus")) }
+    tab.press("shift+tab")
+  }
+}
