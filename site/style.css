@@ -27,11 +27,12 @@
   --gutter: 10.5rem;
   --margin-column: 23rem;
   --column-gap: 2rem;
+  --below-transport: 5.75rem;
 }
 
 body { font-variant-numeric: lining-nums tabular-nums; }
 
-.page { max-width: 96rem; margin-inline: auto; padding: 0 clamp(1rem, 2.2vw, 2rem) 3rem; }
+.page { max-width: 96rem; margin-inline: auto; padding: 0 clamp(1rem, 2.2vw, 2rem); }
 
 .masthead { display: flex; flex-wrap: wrap; gap: 0.5rem; align-items: center; padding-block: 0.8rem; }
 .masthead h1 { margin: 0 0.75rem 0 0; font-size: 1.7rem; font-weight: 400; letter-spacing: 0; }
@@ -46,16 +47,21 @@ body { font-variant-numeric: lining-nums tabular-nums; }
 }
 .floor, .margin { display: grid; grid-template-columns: minmax(0, 1fr); gap: 1rem; outline: none; }
 
+/* Whatever gets the focus is scrolled clear of the bar at the top. */
+.spread :is(button, [tabindex]) { scroll-margin-top: var(--below-transport); }
+
+/* The margin fills the window, so any space below .spread would push it up under the bar. */
 @media (width >= 68rem) {
   .margin {
     position: sticky;
-    top: 5.75rem;
+    top: var(--below-transport);
     grid-area: 1 / 2 / span 2;
     max-height: calc(100dvh - 6rem);
     margin: -0.25rem -0.5rem;
     padding: 0.25rem 0.5rem;
     overflow-y: auto;
   }
+  .margin :is(button, [tabindex]) { scroll-margin-top: 0; }
 }
 
 h2 {
@@ -91,5 +97,6 @@ cite { font: italic 1.12em/1.2 var(--font-heading); }
 .late { color: var(--late-text); }
 
 @media (width < 68rem) {
+  :root { --below-transport: 10rem; }
   .spread { grid-template-columns: minmax(0, 1fr); gap: 1.5rem; }
 }

@@ -1,7 +1,7 @@
 #job-sheet { outline: none; }
 
 @media (width < 68rem) {
-  #job-sheet { scroll-margin-block: 10rem 50dvh; }
+  #job-sheet { scroll-margin-bottom: 50dvh; }
 }
 
 header { display: flex; align-items: end; height: 1.45rem; margin-bottom: 0.5rem; border-bottom: 3px double var(--rule); }

@@ -37,8 +37,8 @@ test "every control is clear of the bar when it's tabbed back to" {
   tab.resize(width, 560)
   tab.click(record)
   if each(false, true) { choose_late(tab, "Wedding Album") }
-  tab.focus(css(".jobs .lane:last-child button, .ledger tbody tr:last-child button"))
   tab.scroll_by(css(".clock"), 0.0, 5000.0)
+  tab.focus(css(".jobs .lane:last-child button, .ledger tbody tr:last-child button"))
   expect tab.count(css("main :focus")) == 1
   while tab.count(css("main :focus")) == 1 {
     // A panel may be taller than the window, so only buttons have to show in full.
