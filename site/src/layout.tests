@@ -1,5 +1,5 @@
 // Whatever the window's size, nothing is hidden or out of the keyboard's reach.
-import test_tabs { BrowserTab, css, open_tab, wait }
+import test_tabs { BrowserTab, becomes_true, css, open_tab, wait }
 import ./browsing { choose_late, open_at }
 
 with test_tabs
@@ -45,4 +45,15 @@ test "every control is clear of the bar when it's tabbed back to" {
     if tab.count(css("button:focus")) == 1 { expect is_below_the_bar(tab, css("button:focus")) }
     tab.press("shift+tab")
   }
+}
+
+// No job is late yet, so the margin has no button to tab to.
+test "in a short window, the keyboard can scroll to the shop's total" {
+  tab = open_at(10, 11)
+  tab.resize(1100, 480)
+  expect bottom_of(tab, css(".total")) > bottom_of(tab, css(".margin"))
+  tab.press_in("Speed", "tab")
+  expect tab.is_focused(css(".margin"))
+  tab.press("end")
+  expect becomes_true(5s, () => bottom_of(tab, css(".total")) <= bottom_of(tab, css(".margin")))
 }
