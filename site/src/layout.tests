@@ -57,3 +57,18 @@ test "in a short window, the keyboard can scroll to the shop's total" {
   tab.press("end")
   expect becomes_true(5s, () => bottom_of(tab, css(".total")) <= bottom_of(tab, css(".margin")))
 }
+
+test "Tab stops in the margin and in the records, whatever they hold" {
+  tab = open_at(each(2, 10, 13), 11)
+  tab.click(each("Timeline", "Ledger", "Day book"))
+  tab.focus("Speed")
+  var reached = Set<Text>()
+  for _ in 0..9 {
+    tab.press("tab")
+    for pane in [".margin", ".panel"] {
+      if tab.count(css("{pane}:focus, {pane} :focus")) == 1 { _ = reached.add(pane) }
+    }
+  }
+
+  expect reached.size == 2
+}
