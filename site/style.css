@@ -45,7 +45,7 @@ body { font-variant-numeric: lining-nums tabular-nums; }
   align-items: start;
   padding-top: 1rem;
 }
-.floor, .margin { display: grid; grid-template-columns: minmax(0, 1fr); gap: 1rem; outline: none; }
+.floor, .margin { display: grid; grid-template-columns: minmax(0, 1fr); gap: 1rem; }
 
 /* Whatever gets the focus is scrolled clear of the bar at the top. */
 .spread :is(button, [tabindex]) { scroll-margin-top: var(--below-transport); }

@@ -51,14 +51,15 @@ view Dashboard(snapshot: Snapshot) {
       <Presses bindery={snapshot.shop}/>
       <Benches bindery={snapshot.shop}/>
     </div>
-    <div class="margin" tabindex="-1">
+    // It scrolls by itself, so the keyboard has to reach it even when it holds no button.
+    <section class="margin" tabindex="0" aria-label="Jobs and their hours">
       if choice.chosen is some(chosen) {
         <JobSheet chosen={chosen} snapshot={snapshot}/>
       } else {
         <LateJobs bindery={snapshot.shop}/>
         <Overview snapshot={snapshot}/>
       }
-    </div>
+    </section>
     <Records snapshot={snapshot}/>
   </main>
 }
