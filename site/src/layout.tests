@@ -72,3 +72,9 @@ test "Tab stops in the margin and in the records, whatever they hold" {
 
   expect reached.size == 2
 }
+
+test "on a small phone, Play doesn't cover the state of the air" {
+  tab = open_at(11, 13)
+  tab.resize(320, 640)
+  expect not tab.bounding_box("Play").overlaps(tab.bounding_box(css(".conditions")))
+}
