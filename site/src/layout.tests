@@ -78,3 +78,14 @@ test "on a small phone, Play doesn't cover the state of the air" {
   tab.resize(320, 640)
   expect not tab.bounding_box("Play").overlaps(tab.bounding_box(css(".conditions")))
 }
+
+test "no part of the bar covers another, at any width" {
+  set_time_limit(120s)
+  tab = open_at(11, 13)
+  for width in 320..=1280 by 32 {
+    tab.resize(width, 640)
+    parts = tab.bounding_boxes(css(".clock, .scrubber, .controls > *"))
+    for i, one in parts { expect not parts[..i].any(other => other.overlaps(one)) }
+    expect not tab.overflows_horizontally(css("html"))
+  }
+}
