@@ -97,6 +97,6 @@ cite { font: italic 1.12em/1.2 var(--font-heading); }
 .late { color: var(--late-text); }
 
 @media (width < 68rem) {
-  :root { --below-transport: 10rem; }
+  :root { --below-transport: 11rem; }
   .spread { grid-template-columns: minmax(0, 1fr); gap: 1.5rem; }
 }

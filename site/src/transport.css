@@ -62,7 +62,7 @@
 @media (width < 68rem) {
   .transport { grid-template-columns: var(--gutter) minmax(0, 1fr); row-gap: 0.5rem; }
   .scrubber { grid-area: 2 / 1 / auto / -1; }
-  .controls { justify-self: end; padding: 0; }
+  .controls { flex-wrap: wrap; justify-content: end; justify-self: end; padding: 0; }
 }
 
 @media (width < 36rem) {
