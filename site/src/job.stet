@@ -126,7 +126,13 @@ pub fn Job.begin_emptying(edit self, binder: Binder) {
 }
 
 pub fn Job.finish_handwork(edit self, now: Time) {
+  claim fails == (old @binder() is none)
   claim if fails { identical(self, old self) }
+
+  // The book stays in its press, with all the drying that its ticket asks for still to do.
+  claim if old @stage is :in_hand(_, press) and paste.fresh(old @step().drying) is some(wet) {
+    @stage == :drying(wet, press)
+  }
 
   match @stage {
     :in_hand(_, press) => @leave_to_dry(paste.fresh(@step().drying), press, now)

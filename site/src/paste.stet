@@ -16,6 +16,7 @@ pub fn fresh(usual: Quarters) -> Paste? {
   claim (result is none) == (usual <= 0)
   claim if result is some(paste) { paste.time_left(:fair) == usual }
   claim if result is some(paste) { paste.time_left(:damp) == 2 * usual }
+  claim if result is some(paste) { paste.usual == usual and paste.elapsed == 0 }
 
   if usual <= 0 { return none }
   Paste { usual, elapsed: 0, moisture: usual * Air.fair.takes_away }

@@ -55,6 +55,8 @@ pub fn Shop.hours(self) -> Hours {
 }
 
 pub fn Shop.late_jobs(self) -> List<Job> {
+  claim is_permutation(result, @jobs.filter(each => (each.left_at() else @now) > each.ticket.due))
+
   @jobs.filter(each => each.lateness(@now) > 0).sorted_by(each => -each.lateness(@now))
 }
 
@@ -95,6 +97,18 @@ pub fn Shop.apply(edit self, event: Event) {
     }
   }
 
+  // No event dries a wet book or moves it, and only the weather changes the air.
+  claim every i, before in old @jobs {
+    if before.stage is :drying(_, _) { @jobs[i].stage == before.stage }
+  }
+
+  claim @air == if event is :air_turned(turned) { turned } else { old @air }
+
+  // A job's stay begins at the moment when it's booked.
+  claim if succeeds and event is :booked(booked) {
+    @jobs.last() is some(new) and identical(new.ticket, booked) and new.arrived_at() == @now
+  }
+
   match event {
     :booked(ticket) => {
       if @find(ticket.number) is not none { fail Impossible.booked_twice }
@@ -125,6 +139,12 @@ pub fn Shop.pass_quarter(edit self) {
   // Wet paste dries by the air as it is for that quarter.
   claim every i, before in old @jobs {
     if before.stage is :drying(wet, _) { paste_of(@jobs[i]) == wet.after_a_quarter(old @air) }
+  }
+
+  // No book leaves its press by itself, and one that dries in it is dry from that moment.
+  claim every i, before in old @jobs { @jobs[i].press() == before.press() }
+  claim every i, before in old @jobs {
+    if @jobs[i].dry_since() is some(since) { since == (before.dry_since() else @now) }
   }
 
   // Every job is judged by the shop as the quarter began, so their order makes no difference.
