@@ -98,6 +98,8 @@ test "a jump carries no figure back with it" {
   cut.click(css(".jobs cite", text: title))
 
   // The sheet's header and bookmarks differ, since only the one that jumped has a way back.
+  expect jumped.texts(css(".margin header, .bookmarks"))
+    == ["Job sheet Back to the late jobs", "When it got stuck When you chose it"]
   figures = css(".transport, .floor, .margin section > :not(header, .bookmarks), .panel")
   expect jumped.texts(figures) == cut.texts(figures) and cut.count(css(".obstacle")) == 1
   expect marks(jumped) == marks(cut)
