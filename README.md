@@ -8,6 +8,12 @@ A dashboard that replays two invented weeks in a three-person hand bindery. It s
 
 It's written in Stet, and has no server. Stet's pages are experimental, and this one has been tried only in Chromium.
 
+## Questions for the owner
+
+- **Should a late job jump to the start of its whole wait?** It jumps to its longest stretch with one cause, which may be partway through a wait. Kitchen Notebook goes to Wed 11, 13:00 and names two busy binders, though it had waited since Tue 10, 14:15, and 18¼ of that wait's 25 hours were for a press. Going to the start would name the presses, but Wedding Album would then open on a book in proper use, and not on the dry one that cost it a day.
+- **Is a dry book to blame while it's being taken out?** It is now, even if a binder comes the moment it's dry. Calling that proper use would move 2¾ hours from the one line to the other.
+- **Should the sheet show a late job's whole split straight after the jump?** It doesn't, since that would leak later hours into an earlier moment. The full split is in the list of late jobs, and **When you chose it** goes back to it. That button and **When it got stuck** stay while the sheet is open, even at an earlier moment, but carry no figures.
+
 ## Using it
 
 The page opens on the last morning, with five jobs late. Press **Replay the fortnight** to watch from the first Monday, or drag the scrubber. P plays and pauses, and the left and right arrows step.
@@ -16,39 +22,42 @@ Choose a late job to open its sheet. The replay jumps to the moment it got stuck
 
 ## Where the brief was silent
 
-- **Does a late job's split travel back with the jump?** No, since that would leak later hours into an earlier moment. The sheet counts up to the moment on the clock. The full split is in the list of late jobs, and **When you chose it** goes back to it.
 - **What is a night?** It's drying while the paste is wet. Otherwise it's delay, on a line of its own, and isn't called avoidable.
 - **What if a job lacks both a press and a binder?** The press gets the blame. If any of the presses that would do holds a dry book, that book does.
-- **When did a job get stuck?** At the start of its longest hold-up so far, of those that began before it was due. A hold-up is a wait for one step with one cause, and is measured in working hours.
+- **When did a job get stuck?** At the start of its longest hold-up so far, of those that began before it was due. A hold-up is a wait for one step with one cause, and is measured in working hours. If the job was already waiting for another cause, the sheet says since when.
+- **What if a binder is free while a job waits?** It's still waiting for a binder. The sheet names those who could do the work, whether they're busy or free.
 - **How much drying remains?** As much as if the air stayed as it is, so the forecast changes when the damp comes and goes.
 
 ## The rules that it keeps
 
 ### Proved
 
-These hold for any log of events that replays, in any order. A log with an impossible event panics, which is checked as it runs.
+These hold for any log of events that replays, in any order. A log panics if an event is from before the fortnight, is out of turn, or has a binder or press that's taken or won't do, which is checked as it runs. The log is believed about how long handwork took.
 
 - **A job's handwork, drying and delay add up to its whole stay,** nights included (shop.stet). Time is kept in quarters of an hour, so no hours are rounded.
 - **Nothing from later in the log leaks into a snapshot.** Two logs that agree up to a moment give identical snapshots of it (replay.stet).
-- **Each quarter goes on the right line of the account.** It's drying just when the book is wet, and is put down to the damp once the paste has had its usual time. It's avoidable just when the shop is open and the job is neither wet nor in hand. A dry book is blamed just when the shop is open, the job is ready, every press that it could use is full, and one of them holds a dry book. The other headings have such claims too (waiting.stet). A quarter adds one to its line and to no other, and an event adds nothing (shop.stet). Each subtotal is made of its own lines (hours.stet).
+- **Each quarter goes on the right line of the account.** It's drying just when the book is wet, and is put down to the damp once the paste has had its usual time. It's avoidable just when the shop is open and the job is neither wet nor in hand. A dry book is blamed just when the shop is open, the job is ready, every press that it could use is full, and one of them holds a dry book. The other headings have such claims too (waiting.stet). A stay begins at its booking, a quarter adds one to its line and to no other, and an event adds nothing (shop.stet). Each subtotal is made of its own lines (hours.stet).
 - **A job's hold-ups add up to its avoidable delay,** in all and for each cause (replay.stet).
 - **What a hold-up names was in the way at the moment that it jumps to.** A replay to that moment has the job stuck for that cause, with that same hold-up as its current one (replay.stet). Each book that's named is in a press that the job could use, and is wet, dry or going in, as it's said to be. Each binder who's named could do the work, and has that other book in hand or is free, as is said. Something is always named. No such press is left out of a wait for a press, and no such binder out of a wait for a binder (blame.stet).
+- The late jobs are just those that left after they were due, or are still in the shop after that (shop.stet).
 - Of a late job's hold-ups that began before it was due, none is longer than the one that's picked. None is picked for a job that isn't late (hold_ups.stet, replay.stet).
 - No press holds two books, no binder has two in hand, and no two jobs have one number (shop.stet).
-- Fresh paste takes twice as long in damp air. While the air holds, the drying that remains counts down exactly, and when it turns, a fair quarter counts for two damp ones (paste.stet). Each wet book dries by the air of that quarter (shop.stet).
+- Fresh paste takes twice as long in damp air. While the air holds, the drying that remains counts down exactly, and when it turns, a fair quarter counts for two damp ones (paste.stet). Finishing a step's handwork starts all the drying that its ticket asks for (job.stet). Each wet book dries by the air of that quarter, and no event dries or moves it. A book in a press stays there until an event takes it out, and one that dries there is dated from that moment (shop.stet).
 
-The proofs stop at the snapshot, and none says what a view draws or where a click goes. They also take the opening hours, who can do what, and each job's stage as the code gives them.
+The proofs stop at the snapshot, and none says what a view draws or where a click goes. They also take the opening hours, who can do what, where one hold-up ends and the next begins, and the other changes of a job's stage as the code gives them.
 
 ### Checked by the compiler
 
-No view can read the log, the order book or the damp's dates, or replay to another moment. Only playhead.stet may read and replay the log, by the `only` lines in package.stet. That it passes on nothing from later is only tested.
+No view can read the log, the order book or the damp's dates, or replay to another moment. Only playhead.stet may read and replay the log, by the `only` lines in package.stet. That it passes on nothing from later, and that nothing keeps a figure from a moment shown before, are only tested.
 
 ### Only tested
 
 - **The page shows nothing from later.** It's compared with a page whose log stops at the moment on the clock: just before every event, on every job's sheet at 11:00 each day, and after each late job's jump. The sizes of the bars are compared only after the jumps.
 - The page shows the same played forward as scrubbed back, and the figures on it add up.
-- **A slow second opinion,** which reads the log directly, agrees on every quarter of every job in the fortnight. It agrees with the page on the presses and the rack at every quarter, on each job's final account, on when each hold-up begins, what it loses and what it names, and on each late job's jump.
+- **A slow second opinion,** which reads the log directly, agrees on every quarter of every job in the fortnight. It agrees with the page on the presses and the rack at every quarter, on each job's final account, on when each hold-up begins, what it loses, what it names and how long its job had already waited, and on each late job's jump.
 - **The presses and the rack across a turn of the air.** No paste in the fortnight is partway dry at a turn, so the page is given another log, in which two are.
+- **On generated logs,** a hold-up never takes in a separate wait, the day book has a line for every event, and the presses and benches agree on who's at work.
+- Tab reaches the margin and the records, and neither the focus nor the clock is covered, at several widths from 320 pixels.
 - In this fortnight, no job waits for a binder while one who could do the work is idle.
 - How events move a job through its steps, the opening hours, how late a job is, and the controls. The ledger, day book and timeline are read back at chosen moments, against answers worked out from the log.
 
