@@ -10,9 +10,7 @@ It's written in Stet, and has no server. Stet's pages are experimental, and this
 
 ## Questions for the owner
 
-- **Should a late job jump to the start of its whole wait?** It jumps to its longest stretch with one cause, which may be partway through a wait. Kitchen Notebook goes to Wed 11, 13:00 and names two busy binders, though it had waited since Tue 10, 14:15, and 18¼ of that wait's 25 hours were for a press. Going to the start would name the presses, but Wedding Album would then open on a book in proper use, and not on the dry one that cost it a day.
-- **Is a dry book to blame while it's being taken out?** It is now, even if a binder comes the moment it's dry. Calling that proper use would move 2¾ hours from the one line to the other.
-- **Should the sheet show a late job's whole split straight after the jump?** It doesn't, since that would leak later hours into an earlier moment. The full split is in the list of late jobs, and **When you chose it** goes back to it. That button and **When it got stuck** stay while the sheet is open, even at an earlier moment, but carry no figures.
+- **Should a switch drop "Back to the late jobs" too?** The ticket drops two of the sheet's buttons and doesn't name this one, so it stays. It still closes the sheet and goes back to the moment when the job was chosen, in whichever fortnight is on show.
 
 ## Using it
 
@@ -20,11 +18,30 @@ The page opens on the last morning, with five jobs late. Press **Replay the fort
 
 Choose a late job to open its sheet. The replay jumps to the moment it got stuck, names what was in the way and splits its hours. Below the presses are a timeline, a ledger to sort and the day book. **How it's counted** explains the headings and lists the keys.
 
+## What if the shop had been run differently?
+
+Four switches replay the same orders in a changed shop, in any combination. The page opens with all off, and **As it happened** turns all off.
+
+- **Empty presses first.** A free binder takes out a dry book, the first booked if there are several, before starting bench work. Nobody puts down work in hand.
+- **A second nipping press** takes whatever the nipping press takes. A book goes into the first that's free and will do: nipping, second nipping, standing. It has a card and a lane only while it's on, and is counted and blamed like any press.
+- **Tomas mends and letters,** as fast as Ruth, and is named in waits for that work.
+- **A dehumidifier** keeps the air fair.
+
+Changes apply from the first morning, whenever they're switched. The whole page then shows that fortnight, and the bar at the top says that it isn't what happened. Switching neither moves the clock nor starts or stops play. An open sheet stays on its job, but drops **When it got stuck** and **When you chose it**.
+
+While any change is on, what happened stands beside the changed shop, both up to the clock:
+
+- **For the shop,** jobs out, jobs late, hours late and every line of the account each have both figures and their difference. An overdue job is late up to the clock. A job's sheet has the same for its own account.
+- **Each job booked so far has a verdict.** If it has left in both, that's "22 h sooner", "22 h later" or "Same". If in only one, it's "At least 3 h sooner" or "later", measured to the clock, or just "Sooner" or "Later" at the moment it leaves. If in neither, it's "Too soon to say".
+- **A change alters only the waiting.** A job that has left in both has the same handwork and usual drying in both, and its other lines' differences add up to how much sooner or later it left.
+- **The old rules hold in every combination.** Hours add up to the whole stay, nothing shows from later in either fortnight, and figures depend only on the moment and on which changes are on.
+
 ## Where the brief was silent
 
 - **What is a night?** It's drying while the paste is wet. Otherwise it's delay, on a line of its own, and isn't called avoidable.
-- **What if a job lacks both a press and a binder?** The press gets the blame. If any of the presses that would do holds a dry book, that book does.
+- **What if a job lacks both a press and a binder?** The press gets the blame. If any of the presses that would do holds a dry book, that book does, and it's to blame until it's out.
 - **When did a job get stuck?** At the start of its longest hold-up so far, of those that began before it was due. A hold-up is a wait for one step with one cause, and is measured in working hours. If the job was already waiting for another cause, the sheet says since when.
+- **What does a sheet count after a jump?** Only the hours up to the clock. **When you chose it** goes back to the fuller split. That button and **When it got stuck** carry no figures.
 - **What if a binder is free while a job waits?** It's still waiting for a binder. The sheet names those who could do the work, whether they're busy or free.
 - **How much drying remains?** As much as if the air stayed as it is, so the forecast changes when the damp comes and goes.
 
