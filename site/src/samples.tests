@@ -1,7 +1,15 @@
 // Small jobs for the tests of the rules.
 import ./calendar { Quarters, Time, november }
+import ./changes { Change, Changes }
 import ./craft { JobNumber, Step, Ticket }
 import ./replay { Entry }
+
+// The first is the shop as it happened.
+pub const combinations: List<Changes> = List.filled_by(1 << Change.all.size, bits => {
+  var changes = Changes {}
+  for i, change in Change.all { changes.is_on(change) = (bits >> i) % 2 == 1 }
+  changes
+})
 
 pub const sewing = Step { task: :sew, handwork: 4 }
 

@@ -1,5 +1,6 @@
 // The shop at one moment. Only two things change it: an event, and a quarter of an hour going by.
 import ./calendar { Time }
+import ./changes { Changes, as_it_happened }
 import ./craft { Binder, JobNumber, Press, Ticket }
 import ./hours { Activity, Hours }
 import ./job { Impossible, Job }
@@ -15,7 +16,12 @@ pub type Event =
 
 pub type PressUse = empty | loading | drying | dry
 
-pub type Shop { pub readonly now: Time, pub readonly air: Air, pub readonly jobs: List<Job> }
+pub type Shop {
+  pub readonly changes: Changes,
+  pub readonly now: Time,
+  pub readonly air: Air,
+  pub readonly jobs: List<Job>,
+}
   // Every job's time is counted up to now, or up to when it left.
   claim every each in @jobs { each.history.until == (each.left_at() else @now) }
   // No press holds two books, and no binder has two in hand.
@@ -38,7 +44,9 @@ pub proof fn hours_add_up_to_the_stay(shop: Shop, index: Size) {
   claim counted.handwork + counted.drying() + counted.delay() == shop.jobs[index].stay(shop.now)
 }
 
-pub fn Shop.new() -> Shop { Shop { now: calendar.start, air: :fair, jobs: [] } }
+pub fn Shop.new(changes: Changes = as_it_happened) -> Shop {
+  Shop { changes, now: calendar.start, air: :fair, jobs: [] }
+}
 
 pub fn Shop.find(self, number: JobNumber) -> read Job? {
   @jobs.first_where(each => each.ticket.number == number)

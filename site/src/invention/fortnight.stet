@@ -1,6 +1,7 @@
-// Writes the fortnight's log, by working through the order book with the shop's habits. That's done
-// once, when the page is built, and the replay is given only the log.
+// Writes a fortnight's log, by working through the order book with the shop's habits. The replay is
+// given only the log.
 import ../calendar { Quarters }
+import ../changes { Changes, as_it_happened }
 import ../craft { Binder, Press }
 import ../job { Job }
 import ./orders
@@ -8,17 +9,20 @@ import ../replay { Entry }
 import ../shop { Event, Shop }
 import ../waiting
 
-const log: List<Entry> = write_log()
+// What happened is written once, when the page is built, and a changed shop's log when it's wanted.
+const actual_log: List<Entry> = write_log(as_it_happened)
 
-// package.stet says who may call this. It couldn't do that for a constant.
-pub fn entries() -> List<Entry> { log }
+// package.stet says who may call this.
+pub fn entries(changes: Changes = as_it_happened) -> List<Entry> {
+  if changes == as_it_happened { actual_log } else { write_log(changes) }
+}
 
 const time_to_empty: Quarters = 1
 
 type Writer { shop: Shop, log: List<Entry> = [], work_left: Map<Binder, Quarters> = Map() }
 
-fn write_log() -> List<Entry> {
-  var writer = Writer { shop: Shop() }
+fn write_log(changes: Changes) -> List<Entry> {
+  var writer = Writer { shop: Shop(changes) }
   loop {
     writer.hear_news()
     for binder in Binder.all { writer.put_down_finished_work(binder) }
@@ -36,8 +40,11 @@ fn Writer.record(edit self, event: Event) {
 }
 
 fn Writer.hear_news(edit self) {
-  if @shop.now == orders.damp_from { @record(:air_turned(:damp)) }
-  if @shop.now == orders.damp_until { @record(:air_turned(:fair)) }
+  if not @shop.changes.dehumidifier {
+    if @shop.now == orders.damp_from { @record(:air_turned(:damp)) }
+    if @shop.now == orders.damp_until { @record(:air_turned(:fair)) }
+  }
+
   for order in orders.all {
     if order.arrives == @shop.now { @record(:booked(order.ticket())) }
   }
@@ -48,14 +55,12 @@ fn Writer.put_down_finished_work(edit self, binder: Binder) {
   if @work_left.get(binder) == 0 { @record(:finished(number)) }
 }
 
-// This is the habit that costs the shop its time. Everyone keeps busy, and a press is emptied only
-// by someone who has nothing to do at the bench.
 fn Writer.find_work(edit self, binder: Binder) {
   if not calendar.is_open(@shop.now) or waiting.in_hands_of(@shop.jobs, binder) is not none {
     return
   }
 
-  (event, length) = bench_work(@shop, binder) else press_to_empty(@shop, binder) else return
+  (event, length) = next_work(@shop, binder) else return
   @record(event)
   @work_left[binder] = length
 }
@@ -68,6 +73,16 @@ fn Writer.pass_quarter(edit self) {
   @shop.pass_quarter()
 }
 
+// The shop's own habit is to empty a press only when there's nothing to do at the bench.
+fn next_work(bindery: Shop, binder: Binder) -> (Event, Quarters)? {
+  if bindery.changes.empty_first {
+    press_to_empty(bindery, binder) else bench_work(bindery, binder)
+  } else {
+    bench_work(bindery, binder) else press_to_empty(bindery, binder)
+  }
+}
+
+// Of the dry books, the one that was booked first.
 fn press_to_empty(bindery: Shop, binder: Binder) -> (Event, Quarters)? {
   book = try bindery.jobs.first_where(each => each.stage is :dry(_, _))
   (:began_emptying(book.ticket.number, binder), time_to_empty)
