@@ -1,5 +1,6 @@
 // What it means for a hold-up to tell the truth. This is only for proofs, and is worded from the
 // jobs' stages, so that it shares no search with the code in hold_ups.stet.
+import ./changes { Changes }
 import ./craft { Binder, Press }
 import ./hold_ups { Blocker, HoldUp }
 import ./hours { Activity }
@@ -23,10 +24,12 @@ pub spec fn are_to_blame(named: [Blocker], bindery: Shop, stuck: Job, cause: Act
 
   are_real = every blocker in named {
     if blocker is :idle(binder) {
-      stuck.work().suits(binder) and every other in bindery.jobs { other.binder() != binder }
+      stuck.work().suits(binder, bindery.changes)
+        and every other in bindery.jobs { other.binder() != binder }
     } else {
       any other in bindery.jobs {
-        is_in_the_way(other, stuck, blocker) and describes(blocker, other, bindery.air)
+        is_in_the_way(other, stuck, blocker, bindery.changes)
+          and describes(blocker, other, bindery.air)
       }
     }
   }
@@ -34,15 +37,15 @@ pub spec fn are_to_blame(named: [Blocker], bindery: Shop, stuck: Job, cause: Act
   named.size > 0
     and are_real
     and fit_the_cause(named, cause)
-    and leave_nothing_out(named, stuck, cause)
+    and leave_nothing_out(named, stuck, cause, bindery.changes)
 }
 
 // Another job has the blocker's press or binder, and the stuck job could use it.
-spec fn is_in_the_way(other: Job, stuck: Job, blocker: Blocker) -> Bool {
+spec fn is_in_the_way(other: Job, stuck: Job, blocker: Blocker, changes: Changes) -> Bool {
   other.ticket.number != stuck.ticket.number and match blocker {
     :dry_book(press, _, _) | :wet_book(press, _, _) | :loading(press, _) =>
       other.press() == press and stuck.step().presses.has(press)
-    :busy(binder, _, _) => other.binder() == binder and stuck.work().suits(binder)
+    :busy(binder, _, _) => other.binder() == binder and stuck.work().suits(binder, changes)
     :idle(_) => false
   }
 }
@@ -64,10 +67,10 @@ spec fn fit_the_cause(named: [Blocker], cause: Activity) -> Bool {
     and every blocker in named { (binder_of(blocker) is not none) == (cause == :no_binder) }
 }
 
-spec fn leave_nothing_out(named: [Blocker], stuck: Job, cause: Activity) -> Bool {
+spec fn leave_nothing_out(named: [Blocker], stuck: Job, cause: Activity, changes: Changes) -> Bool {
   if cause == :no_binder {
     every binder: Binder {
-      if stuck.work().suits(binder) {
+      if stuck.work().suits(binder, changes) {
         any blocker in named { binder_of(blocker) == binder }
       }
     }

@@ -1,5 +1,6 @@
 // The people, the presses and the kinds of work, and the ticket that comes in with each job.
 import ./calendar { Quarters, Time }
+import ./changes { Changes }
 
 pub table Binder | label: Str | role: Str {
   ruth           | "Ruth"     | "owner"
@@ -7,10 +8,15 @@ pub table Binder | label: Str | role: Str {
   ivy            | "Ivy"      | "apprentice"
 }
 
-pub table Press | label: Str       | title: Str {
-  lying         | "lying press"    | "Lying press"
-  nipping       | "nipping press"  | "Nipping press"
-  standing      | "standing press" | "Standing press"
+pub table Press  | label: Str             | title: Str {
+  lying          | "lying press"          | "Lying press"
+  nipping        | "nipping press"        | "Nipping press"
+  second_nipping | "second nipping press" | "Second nipping press"
+  standing       | "standing press"       | "Standing press"
+}
+
+pub fn has_press(changes: Changes, press: Press) -> Bool {
+  press != :second_nipping or changes.second_press
 }
 
 // `doing` and `did` are each followed by a job's title.
@@ -25,12 +31,12 @@ pub table Task | noun: Str     | doing: Str             | did: Str {
   letter       | "lettering"   | "lettering"            | "lettered"
 }
 
-pub table can_do(binder: Binder, task: Task) -> Bool {
-  :ruth  | _                           => true
-  :tomas | :mend or :letter            => false
-  :tomas | _                           => true
-  :ivy   | :sew or :glue or :make_case => true
-  :ivy   | _                           => false
+pub table can_do(binder: Binder, task: Task, changes: Changes) -> Bool {
+  :ruth  | _                           | _ => true
+  :tomas | :mend or :letter            | _ => changes.tomas_mends
+  :tomas | _                           | _ => true
+  :ivy   | :sew or :glue or :make_case | _ => true
+  :ivy   | _                           | _ => false
 }
 
 // Some handwork, and then the drying that it needs in fair air. The book dries in any one of

@@ -163,9 +163,12 @@ fn blockers(bindery: Shop, stuck: Job, cause: Activity) -> List<Blocker> {
   claim blame.are_to_blame(result, bindery, stuck, cause)
 
   if cause == :no_binder {
-    able = Binder.all.filter(binder => stuck.work().suits(binder))
+    able = Binder.all.filter(binder => stuck.work().suits(binder, bindery.changes))
     prove every binder: Binder { Binder.all.has(binder) }
-    prove every binder: Binder { able.has(binder) == stuck.work().suits(binder) }
+    prove every binder: Binder {
+      able.has(binder) == stuck.work().suits(binder, bindery.changes)
+    }
+
     able.map(binder => awaited_binder(bindery, binder))
   } else {
     stuck.step().presses.filter_map(press => full_press(bindery, press))

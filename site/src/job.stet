@@ -1,5 +1,6 @@
 // One job's way through the shop.
 import ./calendar { Quarters, Time }
+import ./changes { Changes }
 import ./craft { Binder, Press, Step, Task, Ticket }
 import ./hours { Activity, Hours }
 import ./paste { Air, Paste }
@@ -16,9 +17,9 @@ pub type Stage =
 // Something for a binder to do.
 pub type Work = task(Task) | emptying(Press)
 
-pub fn Work.suits(self, binder: Binder) -> Bool {
+pub fn Work.suits(self, binder: Binder, changes: Changes) -> Bool {
   match self {
-    :task(kind) => craft.can_do(binder, kind)
+    :task(kind) => craft.can_do(binder, kind, changes)
     :emptying(_) => true
   }
 }
@@ -101,13 +102,13 @@ pub fn Job.hours(self) -> Hours {
 // A job that leaves just as it's due is on time.
 pub fn Job.lateness(self, now: Time) -> Quarters { max(0, (@left_at() else now) - @ticket.due) }
 
-pub fn Job.begin_step(edit self, binder: Binder, press: Press?) {
+pub fn Job.begin_step(edit self, binder: Binder, press: Press?, changes: Changes) {
   claim if fails { identical(self, old self) }
 
   if @stage is not :ready { fail Impossible.wrong_stage }
-  if not craft.can_do(binder, @step().task) { fail Impossible.wrong_binder }
+  if not craft.can_do(binder, @step().task, changes) { fail Impossible.wrong_binder }
   suits = if press is some(chosen) {
-    @step().presses.has(chosen)
+    @step().presses.has(chosen) and craft.has_press(changes, chosen)
   } else {
     @step().presses.is_empty()
   }

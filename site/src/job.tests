@@ -1,3 +1,5 @@
+import ./changes { as_it_happened }
+
 fn atlas() -> Job {
   Job(
     Ticket {
@@ -16,7 +18,7 @@ fn atlas() -> Job {
 
 test "a book stays in its press until it's taken out, but leaves the rack once it's dry" {
   var job = atlas()
-  job.begin_step(:ivy, :lying)
+  job.begin_step(:ivy, :lying, as_it_happened)
   job.spend_quarter(:handwork, :fair)
   job.finish_handwork(1)
   job.spend_quarter(:drying, :fair)
@@ -31,7 +33,7 @@ test "a book stays in its press until it's taken out, but leaves the rack once i
   job.finish_handwork(5)
   expect job.press() is none and job.step().task == :back
 
-  job.begin_step(:tomas, none)
+  job.begin_step(:tomas, none, as_it_happened)
   for _ in 0..6 { job.spend_quarter(:handwork, :fair) }
   job.finish_handwork(11)
   job.spend_quarter(:drying, :fair)
@@ -46,10 +48,10 @@ test "a job that's still in the shop is late only once its time has passed" {
 test "work that the ticket doesn't allow is refused" {
   var job = atlas()
   expect job.finish_handwork(0) fails Impossible.wrong_stage
-  expect job.begin_step(:ivy, none) fails Impossible.wrong_press
-  expect job.begin_step(:ivy, :standing) fails Impossible.wrong_press
-  job.begin_step(:ivy, :lying)
-  expect job.begin_step(:ruth, :lying) fails Impossible.wrong_stage
+  expect job.begin_step(:ivy, none, as_it_happened) fails Impossible.wrong_press
+  expect job.begin_step(:ivy, :standing, as_it_happened) fails Impossible.wrong_press
+  job.begin_step(:ivy, :lying, as_it_happened)
+  expect job.begin_step(:ruth, :lying, as_it_happened) fails Impossible.wrong_stage
   job.end_step(1)
-  expect job.begin_step(:ivy, none) fails Impossible.wrong_binder
+  expect job.begin_step(:ivy, none, as_it_happened) fails Impossible.wrong_binder
 }

@@ -1,4 +1,4 @@
-// Line drawings of the three presses. Each closes on its book once it has been loaded.
+// Line drawings of the presses. Each closes on its book once it has been loaded.
 import ./craft { Press }
 import ./shop { PressUse }
 
@@ -11,7 +11,7 @@ pub view PressDrawing(press: Press, use: PressUse) {
   >
     match press {
       :lying => <LyingPress/>
-      :nipping => <NippingPress/>
+      :nipping | :second_nipping => <NippingPress/>
       :standing => <StandingPress/>
     }
   </svg>

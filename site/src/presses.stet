@@ -10,7 +10,7 @@ pub view Presses(bindery: Shop) {
   <section>
     <h2>"In the presses"</h2>
     <div class="presses">
-      for press in Press.all { <PressCard press={press} bindery={bindery}/> }
+      for press in bindery.presses() { <PressCard press={press} bindery={bindery}/> }
     </div>
   </section>
 }

@@ -2,6 +2,7 @@
 // from the start of the log for each moment, so it can't matter how that moment was reached.
 import ./blame
 import ./calendar { Time }
+import ./changes { Changes, as_it_happened }
 import ./craft { JobNumber }
 import ./hold_ups { HoldUp }
 import ./hours { Activity }
@@ -46,37 +47,43 @@ pub proof fn hold_ups_add_up_to_the_avoidable_delay(snapshot: Snapshot, index: S
 }
 
 // The log needn't be in order of time. Entries with the same time happen in the order they're
-// listed.
-pub fn at(log: [Entry], now: Time) -> Snapshot {
+// listed. `changes` are those of the shop that it was written in.
+pub fn at(log: [Entry], now: Time, changes: Changes = as_it_happened) -> Snapshot {
   require now >= calendar.start
-  claim result.shop.now == now
-  claim identical(shown_at(by_insertion(up_to(log, now)), now), some(result))
+  claim result.shop.now == now and result.shop.changes == changes
+  claim identical(shown_at(by_insertion(up_to(log, now)), now, changes), some(result))
 
-  play(in_order(log.filter(entry => entry.at <= now)), now)
+  play(in_order(log.filter(entry => entry.at <= now)), now, changes)
 }
 
 // Two logs that agree up to a moment show the same at that moment, whatever happens afterward.
-pub proof fn nothing_later_leaks_in(log: [Entry], other: [Entry], now: Time) {
+pub proof fn nothing_later_leaks_in(log: [Entry], other: [Entry], now: Time, changes: Changes) {
   require now >= calendar.start
   require identical(log.filter(entry => entry.at <= now), other.filter(entry => entry.at <= now))
-  claim if at(log, now) returns shown and at(other, now) returns also_shown {
+  claim if at(log, now, changes) returns shown and at(other, now, changes) returns also_shown {
     identical(shown, also_shown)
   }
 }
 
 // Go back to the moment when any hold-up began. What it names is really in the way in the shop
 // that's shown then, and it's the hold-up that the job's sheet is given.
-pub proof fn a_jump_finds_what_was_named(log: [Entry], now: Time, hold_up: HoldUp) {
+pub proof fn a_jump_finds_what_was_named(
+  log: [Entry],
+  now: Time,
+  changes: Changes,
+  hold_up: HoldUp,
+) {
   require now >= calendar.start
-  require at(log, now) returns _ and any each in at(log, now).hold_ups { identical(each, hold_up) }
+  require at(log, now, changes) returns _
+    and any each in at(log, now, changes).hold_ups { identical(each, hold_up) }
   claim calendar.start <= hold_up.from <= now
-  claim if at(log, hold_up.from) returns then { then.bears_out(hold_up) }
+  claim if at(log, hold_up.from, changes) returns then { then.bears_out(hold_up) }
 
   past = up_to(log, now)
-  shown_hold_ups_began_on_the_way(by_insertion(past), now, hold_up)
+  shown_hold_ups_began_on_the_way(by_insertion(past), now, changes, hold_up)
   insertion_keeps_the_past(past, hold_up.from)
   an_earlier_cut_wins(log, hold_up.from, now)
-  stopping_shows_what_begins(by_insertion(up_to(log, hold_up.from)), hold_up)
+  stopping_shows_what_begins(by_insertion(up_to(log, hold_up.from)), changes, hold_up)
 }
 
 spec fn Snapshot.bears_out(self, hold_up: HoldUp) -> Bool {
@@ -120,18 +127,18 @@ fn in_order(log: [Entry]) -> List<Entry> {
   sorted
 }
 
-fn play(past: [Entry], now: Time) -> Snapshot {
+fn play(past: [Entry], now: Time, changes: Changes) -> Snapshot {
   proved require now >= calendar.start and is_in_order(past)
   proved require every entry in past { entry.at <= now }
-  claim result.shop.now == now
-  claim identical(shown_at(past, now), some(result))
+  claim result.shop.now == now and result.shop.changes == changes
+  claim identical(shown_at(past, now, changes), some(result))
 
-  var snapshot = Snapshot { shop: Shop() }
+  var snapshot = Snapshot { shop: Shop(changes) }
   for i, entry in past {
     invariant snapshot.shop.now == if i == 0 { calendar.start } else { past[i - 1].at }
 
     // The snapshot depends on the entries so far, and not on where the replay is going to stop.
-    invariant snapshot.is_replay_of(past[..i])
+    invariant snapshot.is_replay_of(past[..i]) and snapshot.shop.changes == changes
 
     snapshot.run_until(entry.at, proof_only(past[..i]))
     snapshot.apply(entry.event)
@@ -152,7 +159,7 @@ fn Snapshot.run_until(edit self, time: Time, done: ProofOnly<List<Entry>>) {
 
   // So each event is applied at its own moment.
   claim @shop.now == time
-  claim @is_replay_of(done)
+  claim @is_replay_of(done) and @shop.changes == old @shop.changes
 
   if time < @shop.now { panic("the log has an event from before the fortnight") }
   while @shop.now < time { @pass_quarter() }

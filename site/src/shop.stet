@@ -32,6 +32,11 @@ pub type Shop {
   claim every i in 0..@jobs.size {
     every j in 0..@jobs.size { i == j or @jobs[i].ticket.number != @jobs[j].ticket.number }
   }
+  // No book is in a press that this shop hasn't got, or with a binder who can't do its work here.
+  claim every each in @jobs {
+    (if each.press() is some(press) { craft.has_press(@changes, press) })
+      and (if each.binder() is some(binder) { each.work().suits(binder, @changes) })
+  }
 
 spec fn are_apart(a: Job, b: Job) -> Bool {
   (a.press() is none or a.press() != b.press()) and (a.binder() is none or a.binder() != b.binder())
@@ -72,6 +77,10 @@ pub fn Shop.late_jobs(self) -> List<Job> {
 pub fn Shop.cause_of_delay(self, subject: Job) -> Activity? {
   activity = try waiting.activity(subject, @jobs, @now)
   if activity.is_avoidable() { activity } else { none }
+}
+
+pub fn Shop.presses(self) -> List<Press> {
+  Press.all.filter(press => craft.has_press(@changes, press))
 }
 
 pub fn Shop.use_of(self, press: Press) -> PressUse {
@@ -124,7 +133,7 @@ pub fn Shop.apply(edit self, event: Event) {
     }
     :began(number, binder, press) => {
       @check_free(binder, press)
-      @jobs[@position(number)].begin_step(binder, press)
+      @jobs[@position(number)].begin_step(binder, press, @changes)
     }
     :began_emptying(number, binder) => {
       @check_free(binder, none)

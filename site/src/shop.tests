@@ -1,3 +1,4 @@
+import ./craft { Step }
 import ./samples { gluing, sewing, ticket }
 
 fn Shop.wait_until(edit self, date: Int, hour: Int) {
@@ -41,4 +42,22 @@ test "an event that can't have happened is refused" {
   expect shop.apply(:began(2, :ruth, :lying)) fails Impossible.press_full
   expect shop.apply(:booked(ticket(2, [sewing]))) fails Impossible.booked_twice
   expect shop.apply(:finished(3)) fails Impossible.unknown_job
+}
+
+test "Tomas can mend and letter only in a shop with that change, and Ivy never can" {
+  tomas_mends = each(false, true)
+  var shop = Shop(Changes { tomas_mends })
+  shop.apply(:booked(ticket(1, [Step { task: each(:mend, :letter), handwork: 4 }])))
+  expect shop.apply(:began(1, :ivy, none)) fails Impossible.wrong_binder
+  if tomas_mends {
+    expect shop.apply(:began(1, :tomas, none)) succeeds
+  } else {
+    expect shop.apply(:began(1, :tomas, none)) fails Impossible.wrong_binder
+  }
+}
+
+test "a book can't go into a press that the shop hasn't got, whatever its ticket says" {
+  var shop = Shop()
+  shop.apply(:booked(ticket(1, [Step { task: :case_in, handwork: 4, presses: [:second_nipping] }])))
+  expect shop.apply(:began(1, :ruth, :second_nipping)) fails Impossible.wrong_press
 }

@@ -1,7 +1,7 @@
 // A lane for each job, press and binder, filled in as far as the playhead.
 import ./calendar { Time }
 import ./choice
-import ./craft { Binder, Press }
+import ./craft { Binder }
 import ./hours { Activity }
 import ./job { Job }
 import ./lanes { Bar }
@@ -23,7 +23,7 @@ pub view Timeline(snapshot: Snapshot) {
       }
     </div>
     <h3>"Presses"</h3>
-    for press in Press.all {
+    for press in snapshot.shop.presses() {
       <Lane class="lane-{press.name}" bars={lanes.of_press(snapshot.usage.of_press(press))}>
         {press.title}
       </Lane>

@@ -1,3 +1,4 @@
+import ./changes { as_it_happened }
 import ./samples { casing_in, ticket }
 
 const noon = calendar.november(2, 12)
@@ -5,7 +6,7 @@ const night = calendar.november(2, 23)
 
 fn pressed(number: Int, press: Press, is_dry: Bool) -> Job {
   var book = Job(ticket(number, [casing_in(1)]), 0)
-  book.begin_step(:tomas, press)
+  book.begin_step(:tomas, press, as_it_happened)
   book.finish_handwork(0)
   if is_dry { book.spend_quarter(:drying, :fair) }
   book

@@ -46,7 +46,7 @@ fn Writer.hear_news(edit self) {
   }
 
   for order in orders.all {
-    if order.arrives == @shop.now { @record(:booked(order.ticket())) }
+    if order.arrives == @shop.now { @record(:booked(order.ticket(@shop.changes))) }
   }
 }
 
@@ -97,7 +97,7 @@ fn bench_work(bindery: Shop, binder: Binder) -> (Event, Quarters)? {
 
 fn can_begin(bindery: Shop, binder: Binder, next: Job) -> Bool {
   has_room = next.step().presses.is_empty() or free_press(bindery, next) is not none
-  next.stage is :ready and craft.can_do(binder, next.step().task) and has_room
+  next.stage is :ready and craft.can_do(binder, next.step().task, bindery.changes) and has_room
 }
 
 fn free_press(bindery: Shop, next: Job) -> Press? {

@@ -1,6 +1,7 @@
 import test_tabs { css, open_tab }
 import ../browsing { choose_late, scrub_to }
 import ../calendar { Time, hours_text, time_text }
+import ../craft { Step, Task }
 import ../hours { Activity, Hours }
 import ../samples { combinations }
 
@@ -19,6 +20,22 @@ fn is_working_hour(time: Time) -> Bool { time / 96 is not 5 | 6 and 32 <= time %
 
 fn Opinion.is_damp(self, time: Time) -> Bool {
   not @changes.dehumidifier and orders.damp_from <= time < orders.damp_until
+}
+
+fn Opinion.is_able(self, binder: Binder, task: Task) -> Bool {
+  match task {
+    :mend | :letter => binder == :ruth or (binder == :tomas and @changes.tomas_mends)
+    :back | :case_in | :cover => binder != :ivy
+    :sew | :glue | :make_case => true
+  }
+}
+
+fn Opinion.presses_for(self, step: Step) -> List<Press> {
+  if @changes.second_press and step.presses.has(:nipping) {
+    [:nipping, :second_nipping, :standing]
+  } else {
+    step.presses
+  }
 }
 
 fn stints_in(log: [Entry]) -> List<Stint> {
@@ -94,16 +111,20 @@ fn Opinion.expected_activity(self, order: orders.Order, time: Time) -> Activity?
   if own.any(spell => spell.dry <= time < spell.over) { return :no_binder }
 
   in_the_way = @spells.filter(
-    spell => spell.from <= time < spell.over and step.presses.any(press => spell.press == press)
+    spell => spell.from <= time < spell.over
+      and @presses_for(step).any(press => spell.press == press)
   )
-  if step.presses.is_empty() or in_the_way.size < step.presses.size { return :no_binder }
+  if @presses_for(step).is_empty() or in_the_way.size < @presses_for(step).size {
+    return :no_binder
+  }
+
   if in_the_way.any(spell => spell.dry <= time) { :dry_book } else { :full_press }
 }
 
 test "the replay counts every quarter of every job as the second opinion does" {
   set_time_limit(120s)
   opinion = opinion_of(combinations[each(0..combinations.size)])
-  bindery = replay.at(entries(opinion.changes), calendar.end).shop
+  bindery = replay.at(entries(opinion.changes), calendar.end, opinion.changes).shop
   expect bindery.jobs.size == 14
   for i, order in orders.all {
     var expected = Hours {}
@@ -127,7 +148,7 @@ test "no job waits for a binder while someone who could do the work is idle" {
       if opinion.expected_activity(order, time) != :no_binder { continue }
       needs_emptying = own.any(spell => spell.dry <= time < spell.over)
       task = order.steps[own.count(spell => spell.over <= time)].task
-      for binder in Binder.all.filter(each => needs_emptying or craft.can_do(each, task)) {
+      for binder in Binder.all.filter(each => needs_emptying or opinion.is_able(each, task)) {
         expect opinion.stints.any(
           stint => stint.binder == binder and stint.from <= time < stint.until
         )
@@ -150,11 +171,11 @@ fn Opinion.expected_choice(self, binder: Binder, time: Time, taken: [Stint]) -> 
 
     done = @spells.count(spell => spell.job == order.number and spell.over <= time)
     step = order.steps.get(done) else continue
-    free = step.presses.first_where(
+    free = @presses_for(step).first_where(
       press => under_way.all(spell => spell.press != press)
         and taken.all(stint => stint.press != press)
     )
-    if craft.can_do(binder, step.task) and (step.presses.is_empty() or free is not none) {
+    if @is_able(binder, step.task) and (@presses_for(step).is_empty() or free is not none) {
       bench.push((order.number, free))
     }
   }
@@ -182,7 +203,7 @@ test "in every combination, each binder takes up just the work that the shop's h
 
 test "no change alters an arrival, a due date or the length of any work" {
   opinion = opinion_of(combinations[each(0..combinations.size)])
-  bindery = replay.at(entries(opinion.changes), calendar.end).shop
+  bindery = replay.at(entries(opinion.changes), calendar.end, opinion.changes).shop
   for i, order in orders.all {
     expect bindery.jobs[i].arrived_at() == order.arrives and bindery.jobs[i].ticket.due == order.due
     finished =
@@ -253,6 +274,7 @@ test "the page's presses and rack agree with the second opinion at every quarter
     scrub_to(tab, time)
     expect tab.texts(css(".rack > span")) == opinion.expected_rack(time)
     for press in Press.all {
+      if press == :second_nipping and not opinion.changes.second_press { continue }
       shown = tab.texts(css(".{press.name} p"))
       for line in opinion.expected_press(press, time) { expect shown.has(line) }
     }
@@ -295,11 +317,11 @@ fn Opinion.expected_blockers(self, order: orders.Order, wait: Wait) -> List<(Tex
   own = @spells.filter(spell => spell.job == order.number)
   step = order.steps[own.count(spell => spell.over <= time)]
   if wait.cause != :no_binder {
-    return step.presses.map(press => ("{press.label}", @expected_press(press, time)[0]))
+    return @presses_for(step).map(press => ("{press.label}", @expected_press(press, time)[0]))
   }
 
   needs_emptying = own.any(spell => spell.dry <= time < spell.over)
-  Binder.all.filter(binder => needs_emptying or craft.can_do(binder, step.task)).map(binder => {
+  Binder.all.filter(binder => needs_emptying or @is_able(binder, step.task)).map(binder => {
     stint = @stints.first_where(each => each.binder == binder and each.from <= time < each.until)
       else panic("a binder was free")
     ("{binder.label}", title_of(stint.job))

@@ -1,6 +1,7 @@
 // The invented order book and weather. Lengths are in quarters of an hour unless they say `hour`.
 // They tell the future, so nothing here is `pub`, and no view can read them.
 import ../calendar { Quarters, Time, hour, november }
+import ../changes { Changes }
 import ../craft { JobNumber, Step, Ticket }
 
 internal data Order {
@@ -130,8 +131,16 @@ internal const all: List<Order> = [
   },
 ]
 
-internal fn Order.ticket(self) -> Ticket {
-  Ticket { number: @number, title: @title, description: @description, due: @due, steps: @steps }
+internal fn Order.ticket(self, changes: Changes) -> Ticket {
+  steps = if changes.second_press { @steps.map(with_second_press) } else { @steps }
+  Ticket { number: @number, title: @title, description: @description, due: @due, steps }
+}
+
+// A step's presses are tried in order, and the second nipping press comes straight after the first.
+fn with_second_press(step: Step) -> Step {
+  var presses = step.presses
+  if presses.find(:nipping) is some(place) { presses.insert(place + 1, :second_nipping) }
+  Step { ..step, presses }
 }
 
 fn mend(handwork: Quarters) -> Step { Step { task: :mend, handwork } }
