@@ -27,8 +27,10 @@
   --gutter: 10.5rem;
   --margin-column: 23rem;
   --column-gap: 2rem;
-  --below-transport: 5.75rem;
+  --notice: 0rem;
+  --below-transport: calc(5.75rem + var(--notice));
 }
+:root:has(.notice p) { --notice: 1.5rem; }
 
 body { font-variant-numeric: lining-nums tabular-nums; }
 
@@ -56,7 +58,7 @@ body { font-variant-numeric: lining-nums tabular-nums; }
     position: sticky;
     top: var(--below-transport);
     grid-area: 1 / 2 / span 2;
-    max-height: calc(100dvh - 6rem);
+    max-height: calc(100dvh - 6rem - var(--notice));
     margin: -0.25rem -0.5rem;
     padding: 0.25rem 0.5rem;
     overflow-y: auto;
@@ -97,6 +99,6 @@ cite { font: italic 1.12em/1.2 var(--font-heading); }
 .late { color: var(--late-text); }
 
 @media (width < 68rem) {
-  :root { --below-transport: 11rem; }
+  :root { --below-transport: calc(11rem + var(--notice)); }
   .spread { grid-template-columns: minmax(0, 1fr); gap: 1.5rem; }
 }

@@ -14,6 +14,7 @@ import ./presses { Presses }
 import ./records { Records }
 import ./replay { Snapshot }
 import ./transport { Transport }
+import ./what_if { Switches }
 
 with Archive = archive.Invented {}
 
@@ -25,6 +26,7 @@ view Page() {
     on.keydown={if @listener.press(event, keys.commands) is some(wanted) { keys.run(wanted) }}
   >
     <Masthead/>
+    <Switches/>
     <Transport snapshot={playhead.snapshot}/>
     <Dashboard snapshot={playhead.snapshot}/>
     <tooltips.Tooltips/>

@@ -1,6 +1,6 @@
 // The brief's two rules, checked on what the page really shows.
 import test_tabs { BrowserTab, css, open_tab, wait }
-import ./browsing { choose_late, clock, open_at, scrub }
+import ./browsing { choose_late, clock, everything_shown, open_at, scrub }
 
 with test_tabs
 
@@ -12,13 +12,6 @@ fn quarters(figure: Str) -> Int {
   }
 
   4 * (number.to_int() else panic("that isn't a number of hours"))
-}
-
-fn everything_shown(tab: BrowserTab) -> List<Text> {
-  ["Ledger", "Day book", "Timeline"].map(record => {
-    tab.click(record)
-    "{tab.screen()} {tab.count(css(".bar"))} {tab.count(css(".skyline"))}"
-  })
 }
 
 test "a moment looks the same played forward or scrubbed back to" {

@@ -1,13 +1,14 @@
 // Where the page gets its log. It's a port so that a test can have the page replay another one.
+import ./changes { Changes }
 import ./invention/fortnight
 import ./replay { Entry }
 
 pub port Archive {
-  entries() -> List<Entry>
+  entries(changes: Changes) -> List<Entry>
 }
 
 pub data Invented {}
 
 pub Invented is Archive {
-  fn entries(self) -> List<Entry> { fortnight.entries() }
+  fn entries(self, changes: Changes) -> List<Entry> { fortnight.entries(changes) }
 }

@@ -26,3 +26,10 @@ pub fn open_log(log: [Entry]) -> BrowserTab {
 pub fn clock(tab: BrowserTab) -> Text { tab.texts(css(".clock .date, .clock .time")).join(" ") }
 
 pub fn choose_late(tab: BrowserTab, title: Str) { tab.click(css(".late-job cite", text: title)) }
+
+pub fn everything_shown(tab: BrowserTab) -> List<Text> {
+  ["Ledger", "Day book", "Timeline"].map(record => {
+    tab.click(record)
+    "{tab.screen()} {tab.count(css(".bar"))} {tab.count(css(".skyline"))}"
+  })
+}

@@ -6,17 +6,21 @@ import ./playhead
 
 pub data Jump { chosen_at: Time, stuck_at: Time }
 
-pub data Choice { number: JobNumber, jump: Jump? }
+// `way_back` is where "Back to the late jobs" goes. It outlasts the jump's bookmarks.
+pub data Choice { number: JobNumber, jump: Jump? = none, way_back: Time? = none }
 
 pub var chosen: Choice? = none
 
 // Choosing a late job also jumps to the moment when it got stuck.
 pub fn choose(number: JobNumber) {
   // Choosing it a second time mustn't lose the way back.
-  earlier_jump = if @chosen?.number == number { @chosen?.jump } else { none }
-  jump = jump_for(number) else earlier_jump
-  @chosen = Choice { number, jump }
-  if jump is some(found) { playhead.go_to(found.stuck_at) }
+  if jump_for(number) is some(jump) {
+    @chosen = Choice { number, jump, way_back: jump.chosen_at }
+  } else if @chosen?.number != number {
+    @chosen = Choice { number }
+  }
+
+  if @chosen?.jump is some(found) { playhead.go_to(found.stuck_at) }
   Window.focus("job-sheet")
 }
 
@@ -26,9 +30,14 @@ fn jump_for(number: JobNumber) -> Jump? {
   Jump { chosen_at: playhead.now, stuck_at: worst.from }
 }
 
+// A jump belongs to the fortnight that it was made in.
+pub fn drop_bookmarks() {
+  if edit @chosen is some(open) { open.jump = none }
+}
+
 pub fn close() { @chosen = none }
 
 pub fn go_back() {
-  if @chosen?.jump is some(jump) { playhead.go_to(jump.chosen_at) }
+  if @chosen?.way_back is some(time) { playhead.go_to(time) }
   close()
 }

@@ -13,7 +13,7 @@ pub view JobSheet(chosen: Choice, snapshot: Snapshot) {
   <section>
     <header>
       <h2 id="job-sheet" tabindex="-1">"Job sheet"</h2>
-      if chosen.jump is not none {
+      if chosen.way_back is not none {
         <button class="ghost small" on.click={choice.go_back()}>
           <Icon name={icons.arrow_left}/>"Back to the late jobs"
         </button>

@@ -1,6 +1,7 @@
-// The moment that the page shows, and the playing that moves it.
+// The fortnight and the moment that the page shows, and the playing that moves the moment on.
 import ./archive { Archive }
 import ./calendar { Quarters, Time }
+import ./changes { Changes, as_it_happened }
 import ./replay
 import ./scale
 
@@ -15,10 +16,16 @@ pub table Speed | label: Str | widths_a_second: F64 {
 pub var now: Time = calendar.november(13, 11)
 pub var is_playing = false
 pub var speed = Speed.steady
+pub var changes = as_it_happened
 
 // The whole log stays private, so the views get only the snapshot of the moment on the clock.
-var log = Archive.entries()
-pub live snapshot = replay.at(@log, @now)
+var log = Archive.entries(as_it_happened)
+pub live snapshot = replay.at(@log, @now, @changes)
+
+pub fn set_changes(wanted: Changes) {
+  @changes = wanted
+  @log = Archive.entries(wanted)
+}
 
 // Going anywhere by hand pauses the replay, so that the moment stays to be read.
 pub fn go_to(time: Time) {

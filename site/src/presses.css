@@ -15,6 +15,12 @@ strong { font-size: 0.875rem; }
 .gauge div { height: 100%; background: var(--drying); }
 .dry .gauge div { background: var(--dry-book); }
 
+/* Four presses stand two by two, since a row of them leaves no room for their words. */
+@media (width >= 44rem) {
+  .presses:has(.second_nipping) { grid-template-columns: repeat(2, minmax(0, 1fr)); gap: 0.25rem 1.5rem; }
+  .presses:has(.second_nipping) .press { grid-template-columns: 5.5rem minmax(0, 1fr); min-height: 7.5rem; padding: 0; border: 0; }
+}
+
 @media (width < 44rem) {
   .presses { grid-template-columns: minmax(0, 1fr); }
   .presses .press { grid-template-columns: 5.5rem minmax(0, 1fr); min-height: 7.5rem; padding: 0; border: 0; }

@@ -60,8 +60,8 @@
 .play { width: 6rem; }
 
 @media (width < 68rem) {
-  .transport { grid-template-columns: var(--gutter) minmax(0, 1fr); row-gap: 0.5rem; }
-  .scrubber { grid-area: 2 / 1 / auto / -1; }
+  .transport { grid-template-columns: var(--gutter) minmax(0, 1fr); }
+  .scrubber { grid-area: 2 / 1 / auto / -1; margin-top: 0.5rem; }
   .controls { flex-wrap: wrap; justify-content: end; justify-self: end; padding: 0; }
 }
 

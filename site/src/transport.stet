@@ -7,12 +7,14 @@ import ./ruler
 import ./scale
 import ./shop { Shop }
 import ./usage { Usage }
+import ./what_if { Notice }
 
 pub view Transport(snapshot: Snapshot) {
   <section class="transport" aria-label="Replay">
     <ShopClock bindery={snapshot.shop}/>
     <Scrubber snapshot={snapshot}/>
     <Controls/>
+    <Notice changes={snapshot.shop.changes}/>
   </section>
 }
 
