@@ -18,6 +18,7 @@ pub fn of_press(loads: Track<Load?>) -> List<Bar> {
       :drying => "drying"
       :damp => "still drying, in the time added by the damp"
       :dry_book => "dry, but not taken out"
+      :shut => "half in, and left until opening"
       else => "going in"
     }
 
