@@ -1,0 +1,130 @@
+// How a changed shop differs from what happened. Both are given at one moment, and nothing here can
+// see past it.
+import ./calendar { Quarters, Time }
+import ./hours { Activity, Hours }
+import ./job { Job }
+import ./shop { Shop }
+
+// A job's gain is how much sooner it left in the changed shop, and is negative if it left later.
+pub type Verdict =
+  | too_soon_to_say
+  | gained(Quarters)
+  | sooner_by_at_least(Quarters)
+  | later_by_at_least(Quarters)
+
+// `actual` and `changed` are when the job left each shop, if it has by now.
+pub fn verdict(actual: Time?, changed: Time?, now: Time) -> Verdict {
+  claim (result is :too_soon_to_say) == (actual is none and changed is none)
+  claim (result is :gained(_)) == (actual is not none and changed is not none)
+  claim if result is :sooner_by_at_least(least) { actual is none and changed == now - least }
+  claim if result is :later_by_at_least(least) { changed is none and actual == now - least }
+
+  match (actual, changed) {
+    (some(did), some(would)) => :gained(did - would)
+    (none, some(would)) => :sooner_by_at_least(now - would)
+    (some(did), none) => :later_by_at_least(now - did)
+    (none, none) => :too_soon_to_say
+  }
+}
+
+// Whenever the job turns out to leave each shop, no verdict on the way has to be taken back.
+pub proof fn no_verdict_is_overturned(actual: Time, changed: Time, now: Time) {
+  claim match verdict(known_by(actual, now), known_by(changed, now), now) {
+    :gained(gain) => actual - changed == gain
+    :sooner_by_at_least(least) => actual - changed > least >= 0
+    :later_by_at_least(least) => changed - actual > least >= 0
+    :too_soon_to_say => true
+  }
+}
+
+spec fn known_by(time: Time, now: Time) -> Time? {
+  if time <= now { time } else { none }
+}
+
+// One job, in both shops.
+pub data Pair { actual: Job, changed: Job }
+
+pub fn pair(actual: Shop, changed: Job) -> Pair {
+  claim actual.jobs.has(result.actual) and result.actual.ticket.number == changed.ticket.number
+  claim identical(result.changed, changed)
+
+  twin = actual.find(changed.ticket.number) else panic("the two shops have different orders")
+  Pair { actual: twin, changed }
+}
+
+pub fn Pair.verdict(self, now: Time) -> Verdict {
+  verdict(@actual.left_at(), @changed.left_at(), now)
+}
+
+pub type Measure =
+  | jobs_out
+  | jobs_late
+  | hours_late
+  | spent_on(Activity)
+  | drying
+  | avoidable
+  | delay
+  | stay
+
+pub data Line { measure: Measure, actual: Int, changed: Int }
+
+pub fn Line.difference(self) -> Int { @changed - @actual }
+
+pub fn of_shop(actual: Shop, changed: Shop) -> List<Line> {
+  require actual.now == changed.now
+
+  outcomes: List<Line> = [
+    Line { measure: :jobs_out, actual: jobs_out(actual), changed: jobs_out(changed) },
+    Line {
+      measure: :jobs_late,
+      actual: actual.late_jobs().size,
+      changed: changed.late_jobs().size,
+    },
+    Line { measure: :hours_late, actual: hours_late(actual), changed: hours_late(changed) },
+  ]
+  outcomes + of_accounts(actual.hours(), changed.hours())
+}
+
+pub fn Pair.lines(self) -> List<Line> { of_accounts(@actual.hours(), @changed.hours()) }
+
+// The lines on the sheet of a job that has left both shops explain all of its verdict.
+pub proof fn differences_add_up_to_the_verdict(actual: Shop, changed: Shop, both: Pair) {
+  require actual.jobs.has(both.actual) and changed.jobs.has(both.changed)
+  require both.actual.arrived_at() == both.changed.arrived_at()
+  claim if both.verdict(changed.now) is :gained(gain) {
+    both.lines().sum(line => if line.measure is :spent_on(_) { line.difference() } else { 0 })
+        == -gain
+      and both.lines().last() is some(total)
+      and total.measure == :stay
+      and total.difference() == -gain
+  }
+}
+
+fn jobs_out(bindery: Shop) -> Int { bindery.jobs.count(each => each.left_at() is not none) }
+
+fn hours_late(bindery: Shop) -> Quarters { bindery.jobs.sum(each => each.lateness(bindery.now)) }
+
+// These are in the order of the account.
+fn of_accounts(actual: Hours, changed: Hours) -> List<Line> {
+  [
+    spent_on(:handwork, actual, changed),
+    Line { measure: :drying, actual: actual.drying(), changed: changed.drying() },
+    spent_on(:drying, actual, changed),
+    spent_on(:damp, actual, changed),
+    Line { measure: :delay, actual: actual.delay(), changed: changed.delay() },
+    spent_on(:dry_book, actual, changed),
+    spent_on(:full_press, actual, changed),
+    spent_on(:no_binder, actual, changed),
+    Line { measure: :avoidable, actual: actual.avoidable(), changed: changed.avoidable() },
+    spent_on(:shut, actual, changed),
+    Line { measure: :stay, actual: actual.total(), changed: changed.total() },
+  ]
+}
+
+fn spent_on(activity: Activity, actual: Hours, changed: Hours) -> Line {
+  Line {
+    measure: :spent_on(activity),
+    actual: actual.spent_on(activity),
+    changed: changed.spent_on(activity),
+  }
+}
