@@ -16,6 +16,7 @@
   --rule: light-dark(#d9d1c0, #423c35);
   --damp-text: light-dark(#1d6680, #86c5dc);
   --late-text: light-dark(#a3271d, #f2907f);
+  --gain-text: light-dark(#1c6355, #7fcdbb);
 
   --handwork: light-dark(#34425a, #a3b4d4);
   --drying: light-dark(#6fa39a, #4f9488);

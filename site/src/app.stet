@@ -13,6 +13,7 @@ import ./playhead
 import ./presses { Presses }
 import ./records { Records }
 import ./replay { Snapshot }
+import ./shop { Shop }
 import ./transport { Transport }
 import ./what_if { Switches }
 
@@ -28,7 +29,7 @@ view Page() {
     <Masthead/>
     <Switches/>
     <Transport snapshot={playhead.snapshot}/>
-    <Dashboard snapshot={playhead.snapshot}/>
+    <Dashboard snapshot={playhead.snapshot} actual={playhead.actual}/>
     <tooltips.Tooltips/>
   </div>
 }
@@ -47,7 +48,7 @@ view Masthead() {
   if @shows_help { <Help on.close={@shows_help = false}/> }
 }
 
-view Dashboard(snapshot: Snapshot) {
+view Dashboard(snapshot: Snapshot, actual: Shop?) {
   <main class="spread">
     <div class="floor">
       <Presses bindery={snapshot.shop}/>
@@ -62,6 +63,6 @@ view Dashboard(snapshot: Snapshot) {
         <Overview snapshot={snapshot}/>
       }
     </section>
-    <Records snapshot={snapshot}/>
+    <Records snapshot={snapshot} actual={actual}/>
   </main>
 }

@@ -28,8 +28,13 @@ pub fn clock(tab: BrowserTab) -> Text { tab.texts(css(".clock .date, .clock .tim
 pub fn choose_late(tab: BrowserTab, title: Str) { tab.click(css(".late-job cite", text: title)) }
 
 pub fn everything_shown(tab: BrowserTab) -> List<Text> {
-  ["Ledger", "Day book", "Timeline"].map(record => {
+  tab.texts(css("[role=tab]")).reversed().map(record => {
     tab.click(record)
     "{tab.screen()} {tab.count(css(".bar"))} {tab.count(css(".skyline"))}"
   })
+}
+
+// The rows of one of the comparison's tables, which all have four columns.
+pub fn rows_of(tab: BrowserTab, selector: Str) -> List<Text> {
+  tab.texts(css("{selector} tbody :is(th, td)")).chunks(4).map(row => row.join("|"))
 }

@@ -1,5 +1,6 @@
 // How a changed shop differs from what happened. Both are given at one moment, and nothing here can
 // see past it.
+import fields
 import ./calendar { Quarters, Time }
 import ./hours { Activity, Hours }
 import ./job { Job }
@@ -24,6 +25,16 @@ pub fn verdict(actual: Time?, changed: Time?, now: Time) -> Verdict {
     (none, some(would)) => :sooner_by_at_least(now - would)
     (some(did), none) => :later_by_at_least(now - did)
     (none, none) => :too_soon_to_say
+  }
+}
+
+// The gain or loss that's already certain. A job that hasn't left has at least a quarter to go.
+pub fn Verdict.sure_gain(self) -> Quarters {
+  match self {
+    :too_soon_to_say => 0
+    :gained(gain) => gain
+    :sooner_by_at_least(least) => least + 1
+    :later_by_at_least(least) => -least - 1
   }
 }
 
@@ -67,6 +78,8 @@ pub type Measure =
   | stay
 
 pub data Line { measure: Measure, actual: Int, changed: Int }
+
+pub Line is fields.Fields
 
 pub fn Line.difference(self) -> Int { @changed - @actual }
 

@@ -4,6 +4,7 @@ import ./calendar { Quarters, Time }
 import ./changes { Changes, as_it_happened }
 import ./replay
 import ./scale
+import ./shop { Shop }
 
 // The playhead moves steadily along the ruler, so it hurries through the nights.
 pub table Speed | label: Str | widths_a_second: F64 {
@@ -18,9 +19,17 @@ pub var is_playing = false
 pub var speed = Speed.steady
 pub var changes = as_it_happened
 
-// The whole log stays private, so the views get only the snapshot of the moment on the clock.
-var log = Archive.entries(as_it_happened)
+// Both logs stay private, so the views get only the moment on the clock.
+var actual_log = Archive.entries(as_it_happened)
+var log = @actual_log
 pub live snapshot = replay.at(@log, @now, @changes)
+
+// What had really happened by then. It's none while that's the fortnight on show.
+pub live actual: Shop? = if @changes == as_it_happened {
+  none
+} else {
+  replay.at(@actual_log, @now).shop
+}
 
 pub fn set_changes(wanted: Changes) {
   @changes = wanted

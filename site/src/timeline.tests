@@ -77,6 +77,7 @@ test "one job's moments aren't offered on the next job's sheet" {
 test "a book that's left half in a press overnight isn't said to be going in" {
   tab = open_tab("/")
   tab.click("Tomas mends and letters")
+  tab.click("Timeline")
   expect tab.attribute(css(".lane-standing .is-shut[data-tip^='Family']"), "data-tip")
     == "Family Bible half in, and left until opening · 15 h from Mon 9, 17:00"
 }

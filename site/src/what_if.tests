@@ -61,6 +61,7 @@ test "the second nipping press has a card and a lane only while it's on" {
   tab.click("A second nipping press")
   expect tab.texts(css(".press h3"))
     == ["Lying press", "Nipping press", "Second nipping press", "Standing press"]
+  tab.click("Timeline")
   expect tab.texts(css(".lane-second_nipping")) == ["Second nipping press"]
   for label in labels { tab.click(label) }
   expect tab.count(css(".press")) == 3 and tab.count(css(".lane-second_nipping")) == 0
@@ -77,7 +78,7 @@ test "the second nipping press dries a book, and is blamed, like any press" {
   scrub(tab, 11, 15)
   expect tab.texts(css(".second_nipping strong")) == ["3¾ h of drying left"]
 
-  tab.click(css(".jobs cite", text: "Kitchen Notebook"))
+  tab.click(css(".verdicts cite", text: "Kitchen Notebook"))
   tab.click(css(".hold-up .when", text: "Tue 10, 16:45"))
   expect tab.texts(css(".obstacle .keyed, .obstacle li")) == [
     "No press: in proper use",
@@ -139,10 +140,10 @@ test "choosing the job again doesn't bring back the other fortnight's buttons" {
   tab = open_tab("/")
   choose_late(tab, "County Atlas")
   tab.click("A dehumidifier")
-  tab.click(css(".jobs cite", text: "County Atlas"))
+  tab.click(css(".verdicts cite", text: "County Atlas"))
   expect tab.count(css(".bookmarks")) == 0
   tab.click("Go to the end")
-  tab.click(css(".jobs cite", text: "County Atlas"))
+  tab.click(css(".verdicts cite", text: "County Atlas"))
   expect tab.count(css(".bookmarks button")) == 2
   tab.click("As it happened")
   expect tab.count(css(".bookmarks")) == 0

@@ -1,5 +1,6 @@
 // How the page puts things into words.
 import ./calendar { Time, hours_text, time_text }
+import ./differences { Line, Measure, Verdict }
 import ./hold_ups { Blocker }
 import ./hours { Activity }
 import ./job { Job, Work }
@@ -50,3 +51,42 @@ pub fn standing(subject: Job, now: Time) -> Text {
     (none, false) => "In the shop"
   }
 }
+
+pub fn verdict(found: Verdict) -> Text {
+  match found {
+    :too_soon_to_say => "Too soon to say"
+    :gained(0) => "Same"
+    :gained(gain) if gain > 0 => "{hours_text(gain)} sooner"
+    :gained(gain) => "{hours_text(-gain)} later"
+    :sooner_by_at_least(0) => "Sooner"
+    :sooner_by_at_least(least) => "At least {hours_text(least)} sooner"
+    :later_by_at_least(0) => "Later"
+    :later_by_at_least(least) => "At least {hours_text(least)} later"
+  }
+}
+
+pub fn measure(counted: Measure, stay_label: Str) -> Text {
+  match counted {
+    :jobs_out => "Jobs out"
+    :jobs_late => "Jobs late"
+    :hours_late => "Hours late in all"
+    :spent_on(activity) => heading(activity)
+    :drying => "Drying"
+    :avoidable => "Avoidable in all"
+    :delay => "Delay"
+    :stay => stay_label
+  }
+}
+
+pub fn figure(counted: Measure, amount: Int) -> Text {
+  if is_in_jobs(counted) { "{amount}" } else { hours_text(amount) }
+}
+
+pub fn difference(line: Line) -> Text {
+  if line.difference() == 0 { return "unchanged" }
+  amount = figure(line.measure, line.difference().abs())
+  if line.difference() > 0 { return "{amount} more" }
+  if is_in_jobs(line.measure) { "{amount} fewer" } else { "{amount} less" }
+}
+
+fn is_in_jobs(counted: Measure) -> Bool { counted is :jobs_out | :jobs_late }
