@@ -57,7 +57,7 @@ view Dashboard(snapshot: Snapshot, actual: Shop?) {
     // It scrolls by itself, so the keyboard has to reach it even when it holds no button.
     <section class="margin" tabindex="0" aria-label="Jobs and their hours">
       if choice.chosen is some(chosen) {
-        <JobSheet chosen={chosen} snapshot={snapshot}/>
+        <JobSheet chosen={chosen} snapshot={snapshot} actual={actual}/>
       } else {
         <LateJobs bindery={snapshot.shop}/>
         <Overview snapshot={snapshot}/>

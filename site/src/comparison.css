@@ -3,7 +3,7 @@ p { margin: 0.35rem 0; }
 :is(.figures, .verdicts) :global(:is(th, td)) { height: auto; padding-block: 0.2rem; }
 
 /* All four columns have to fit a phone, and the margin. */
-.figures { container-type: inline-size; margin-inline: 0; }
+.figures { container-type: inline-size; }
 .figures :global(:is(th, td)) { min-width: 0; padding-inline: 0.5rem 0; }
 .figures :global(tr > :first-child) { padding-left: 0; }
 .figures :global(thead *) { white-space: normal; }

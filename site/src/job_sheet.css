@@ -8,7 +8,8 @@ header { display: flex; align-items: end; height: 1.45rem; margin-bottom: 0.5rem
 header h2 { margin-right: auto; border: 0; }
 header button { height: 1.5rem; min-height: 0; padding-block: 0; }
 
-.label { display: flex; align-items: baseline; justify-content: space-between; }
+.heading { flex-wrap: wrap; }
+.label, .heading { display: flex; align-items: baseline; justify-content: space-between; }
 h3 { margin: 0; font-size: 1.3rem; }
 h4 { margin: 0.9rem 0 0.35rem; font: 700 1rem/1.2 var(--font-heading); }
 p { margin: 0; font-size: 0.8rem; }

@@ -2,14 +2,17 @@
 import icons { Icon }
 import ./calendar { Time, hours_text, time_text }
 import ./choice { Choice, Jump }
+import ./comparison { Figures, VerdictMark }
+import ./differences { Pair }
 import ./hold_ups { HoldUp }
 import ./job { Job }
 import ./playhead
 import ./replay { Snapshot }
+import ./shop { Shop }
 import ./split { Account }
 import ./wording
 
-pub view JobSheet(chosen: Choice, snapshot: Snapshot) {
+pub view JobSheet(chosen: Choice, snapshot: Snapshot, actual: Shop?) {
   <section>
     <header>
       <h2 id="job-sheet" tabindex="-1">"Job sheet"</h2>
@@ -30,7 +33,7 @@ pub view JobSheet(chosen: Choice, snapshot: Snapshot) {
     if snapshot.shop.find(chosen.number) is some(subject) {
       <Label subject={subject} now={snapshot.shop.now}/>
       if chosen.jump is some(jump) { <Bookmarks jump={jump}/> }
-      <Story subject={subject} snapshot={snapshot}/>
+      <Story subject={subject} snapshot={snapshot} actual={actual}/>
     } else {
       <p class="muted">"This job hasn’t come in yet."</p>
     }
@@ -61,7 +64,7 @@ view Bookmarks(jump: Jump) {
   </div>
 }
 
-view Story(subject: Job, snapshot: Snapshot) {
+view Story(subject: Job, snapshot: Snapshot, actual: Shop?) {
   now = snapshot.shop.now
   all = snapshot.hold_ups_of(subject)
   worst = snapshot.worst_hold_up(subject)
@@ -77,7 +80,23 @@ view Story(subject: Job, snapshot: Snapshot) {
     stay={subject.stay(now)}
     stay_label={if subject.left_at() is none { "Stay so far" } else { "Whole stay" }}
   />
+  if actual is some(other) {
+    <Beside both={differences.pair(other, subject)} now={now}/>
+  }
   <HoldUps all={all}/>
+}
+
+view Beside(both: Pair, now: Time) {
+  verdict = both.verdict(now)
+
+  <div class="beside">
+    <div class="heading"><h4>"Beside what happened"</h4><VerdictMark verdict={verdict}/></div>
+    <Figures
+      label="This job, beside what happened"
+      lines={both.lines()}
+      stay_label={if verdict is :gained(_) { "Whole stay" } else { "Stay so far" }}
+    />
+  </div>
 }
 
 view Obstacle(lead: Str, hold_up: HoldUp, all: List<HoldUp>) {

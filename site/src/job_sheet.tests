@@ -1,7 +1,8 @@
 import test_tabs { css, open_tab, wait }
 import ./archive { Archive }
-import ./browsing { choose_late, clock, open_at, open_log, scrub }
+import ./browsing { choose_late, clock, open_at, open_log, rows_of, scrub }
 import ./calendar { november }
+import ./changes { Change }
 import ./replay { Entry }
 import ./samples { casing_in, sewing, ticket }
 
@@ -157,4 +158,31 @@ test "a jump into the middle of a wait says when the wait began" {
   ]
   tab.click("When you chose it")
   expect tab.count(css(".since", text: "It had already been waiting since Tue 10, 14:15.")) == 2
+}
+
+test "with all four changes, a sheet has each line's difference, and its verdict" {
+  tab = open_tab("/")
+  choose_late(tab, "Wedding Album")
+  tab.click("Go to the end")
+  expect tab.count(css(".beside")) == 0
+  for change in Change.all { tab.click(change.label) }
+  expect rows_of(tab, ".beside") == [
+    "Handwork|12¾ h|12¾ h|unchanged",
+    "Drying|43 h|25 h|18 h less",
+    "Usual drying|25 h|25 h|unchanged",
+    "Added by the damp|18 h|0 h|18 h less",
+    "Delay|136 h|86¾ h|49¼ h less",
+    "No press: dry book in it|8¼ h|0 h|8¼ h less",
+    "No press: in proper use|2¼ h|0 h|2¼ h less",
+    "Waiting for a binder|12 h|12¼ h|¼ h more",
+    "Avoidable in all|22½ h|12¼ h|10¼ h less",
+    "Shop shut|113½ h|74½ h|39 h less",
+    "Whole stay|191¾ h|124½ h|67¼ h less",
+  ]
+  expect tab.texts(css(".beside .verdict")) == ["67¼ h sooner"]
+
+  // It would have left at 13:30, and its real stay is counted only to the clock.
+  scrub(tab, 9, 15, minutes: 30)
+  expect rows_of(tab, ".beside").last() == "Stay so far|126½ h|124½ h|2 h less"
+  expect tab.texts(css(".beside .verdict")) == ["At least 2 h sooner"]
 }
