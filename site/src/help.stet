@@ -1,6 +1,7 @@
 // Explains the shop, and how its hours are counted.
 import widgets/dialog
 import widgets/shortcuts
+import ./changes { Change }
 import ./keys
 
 pub view Help(on.close) {
@@ -8,7 +9,7 @@ pub view Help(on.close) {
     <div class="leaves">
       <section><Counting/></section>
       <section>
-        <h2>"The shop"</h2>
+        <h2>"The shop, as it happened"</h2>
         <p>
           "It’s open from 08:00 to 17:00 on weekdays. Only Ruth mends and letters. Ivy sews, glues "
           "and makes cases. Folios and leather need the standing press."
@@ -20,6 +21,8 @@ pub view Help(on.close) {
         <h2>"Keys"</h2>
         <shortcuts.Sheet commands={keys.commands}/>
       </section>
+      <section><TheChanges/></section>
+      <section><Comparing/></section>
     </div>
     <footer><button on.click={on.close()}>"Close"</button></footer>
   </dialog.Dialog>
@@ -47,5 +50,37 @@ view Counting() {
     <strong>"got stuck"</strong>
     " at the start of its longest hold-up, of those that "
     "began before it was due."
+  </p>
+}
+
+view TheChanges() {
+  <h2>"The changes"</h2>
+  <p>
+    <strong>"{Change.empty_first.label}."</strong>
+    " A free binder takes out a dry book, the first booked if there are several, before starting "
+    "bench work. Nobody puts down work in hand."
+  </p>
+  <p>
+    <strong>{Change.second_press.label}</strong>
+    " takes whatever the nipping press takes. A book goes into the first that’s free and will do: "
+    "nipping, second nipping, standing."
+  </p>
+  <p><strong>{Change.tomas_mends.label}</strong> " as fast as Ruth."</p>
+  <p><strong>{Change.dehumidifier.label}</strong> " keeps the air fair."</p>
+  <p>
+    "They apply from the first morning. The orders, the lengths of work and the opening hours stay. "
+    "Binders still take the soonest due first, with Ivy choosing before Tomas, and Tomas before Ruth."
+  </p>
+}
+
+view Comparing() {
+  <h2>"Comparing"</h2>
+  <p>
+    "Both fortnights stop at the clock. A job that has left in only one is “at least” so much "
+    "sooner or later, measured to the clock. If it has left in neither, it’s too soon to say."
+  </p>
+  <p>
+    "A change alters only the waiting. Handwork and usual drying differ only while a job is further "
+    "on in one fortnight than in the other."
   </p>
 }

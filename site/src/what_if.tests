@@ -167,3 +167,9 @@ test "the page is the same whenever, and in whatever order, the changes were swi
   roundabout.click("As it happened")
   expect everything_shown(roundabout) == everything_shown(open_at(13, 17))
 }
+
+test "the help explains each change" {
+  tab = open_tab("/")
+  tab.click("How it’s counted")
+  expect labels.all(label => tab.has_text(css(".help"), label))
+}
