@@ -1,6 +1,7 @@
 // The brief's two rules, checked on what the page really shows.
 import test_tabs { BrowserTab, css, open_tab, wait }
-import ./browsing { choose_late, clock, everything_shown, open_at, scrub }
+import ./browsing { choose_late, clock, everything_shown, open_at, scrub, switch_on }
+import ./samples { all_but_the_air }
 
 with test_tabs
 
@@ -19,6 +20,7 @@ test "a moment looks the same played forward or scrubbed back to" {
   tab = open_tab("/")
   tab.set_frame_rate(4)
   if each(false, true) { choose_late(tab, "Choir Hymnals") }
+  if each(false, true) { switch_on(tab, all_but_the_air) }
   tab.type("Speed", "Fast")
   tab.click("Replay the fortnight")
   wait(each(4s, 11s, 17s))
@@ -45,6 +47,7 @@ test "no job is named, and no damp is mentioned, before it comes" {
 test "the hours on show add up to the stays on show, by day and by night" {
   set_time_limit(120s)
   tab = open_tab("/")
+  if each(false, true) { switch_on(tab, all_but_the_air) }
   tab.click("Ledger")
   for date in 3..=13 {
     scrub(tab, date, if date % 2 == 0 { 3 } else { 14 }, minutes: 45)

@@ -2,6 +2,7 @@
 import test_tabs { BrowserTab, css, open_tab }
 import ./archive { Archive }
 import ./calendar { Time, november }
+import ./changes { Change, Changes }
 import ./replay { Entry }
 import ./scale
 
@@ -21,6 +22,13 @@ pub fn open_at(date: Int, hours: Int, minutes: Int = 0) -> BrowserTab {
 pub fn open_log(log: [Entry]) -> BrowserTab {
   Archive.entries.answer_next(log)
   open_tab("/")
+}
+
+// The changes have to be off to begin with.
+pub fn switch_on(tab: BrowserTab, changes: Changes) {
+  for change in Change.all {
+    if changes.is_on(change) { tab.click(change.label) }
+  }
 }
 
 pub fn clock(tab: BrowserTab) -> Text { tab.texts(css(".clock .date, .clock .time")).join(" ") }

@@ -1,10 +1,12 @@
 // Nothing from later leaks into the page. A leak looks the same played forward as scrubbed back, so
 // these tests compare the page with one whose log stops at the moment on the clock.
 import test_tabs { BrowserTab, css, open_tab }
-import ./browsing { choose_late, open_log, scrub_to }
+import ./browsing { choose_late, open_log, scrub_to, switch_on }
 import ./calendar { november }
+import ./changes { Change }
 import ./craft { Binder, Press }
 import ./invention/fortnight
+import ./samples { all_but_the_air, combinations }
 
 with test_tabs, Archive = archive.Invented {}
 
@@ -15,9 +17,16 @@ const eves = List
   .filled_by(calendar.end - calendar.start, i => calendar.start + i)
   .filter(time => whole_log.any(entry => entry.at == time + 1))
 
-fn open_with_no_future(time: Time) -> BrowserTab {
+fn open_with_no_future(time: Time, wanted: Changes = as_it_happened) -> BrowserTab {
   tab = open_log(whole_log.filter(entry => entry.at <= time))
   scrub_to(tab, time)
+  var so_far = Changes {}
+  for change in Change.all.filter(each => wanted.is_on(each)) {
+    so_far.is_on(change) = true
+    Archive.entries.answer_next(fortnight.entries(so_far).filter(entry => entry.at <= time))
+    tab.click(change.label)
+  }
+
   tab
 }
 
@@ -104,4 +113,49 @@ test "a jump carries no figure back with it" {
   expect jumped.texts(figures) == cut.texts(figures) and cut.count(css(".obstacle")) == 1
   expect marks(jumped) == marks(cut)
   expect sizes(jumped) == sizes(cut)
+}
+
+test "a changed page whose logs stop early really has the rest of neither" {
+  tab = open_with_no_future(november(2, 12), all_but_the_air)
+  tab.click("Go to the end")
+  expect tab.texts(css(".verdict")) == List<Text>.filled(4, "Too soon to say")
+}
+
+// The comparison, a job's sheet and where it jumps to, and then each of the other records.
+fn tour(tab: BrowserTab, title: Str, time: Time) -> List<Text> {
+  var seen: List<Text> = [tab.screen()]
+  seen += tab.texts(css(".gain")) + tab.texts(css(".loss"))
+  tab.click(css(".verdicts cite", text: title))
+  seen.push(tab.screen())
+  scrub_to(tab, time)
+  for name in ["Ledger", "Day book", "Timeline"] {
+    open_record(tab, name)
+    seen.push(tab.screen())
+  }
+
+  seen + marks(tab)
+}
+
+fn expect_no_leak(wanted: Changes, title: Str, time: Time) {
+  whole = open_tab("/")
+  switch_on(whole, wanted)
+  scrub_to(whole, time)
+  cut = open_with_no_future(time, wanted)
+  expect tour(whole, title, time) == tour(cut, title, time)
+  for tab in [whole, cut] { tab.close() }
+}
+
+test "in every combination, the page shows what it would if both logs stopped at the clock" {
+  set_time_limit(120s)
+  expect_no_leak(combinations[each(1..combinations.size)], "County Atlas", november(10, 13))
+}
+
+test "just before a job leaves either fortnight, the comparison doesn't give it away" {
+  set_time_limit(120s)
+  index = each(0..10)
+  for world in [as_it_happened, all_but_the_air] {
+    subject = replay.at(fortnight.entries(world), calendar.end, world).shop.jobs[index]
+    left = subject.left_at() else continue
+    expect_no_leak(all_but_the_air, subject.ticket.title, left - 1)
+  }
 }

@@ -11,6 +11,9 @@ pub const combinations: List<Changes> = List.filled_by(1 << Change.all.size, bit
   changes
 })
 
+// This changes the most, while leaving a damp spell to count and to keep quiet about.
+pub const all_but_the_air = Changes { empty_first: true, second_press: true, tomas_mends: true }
+
 pub const sewing = Step { task: :sew, handwork: 4 }
 
 pub fn gluing(drying: Quarters) -> Step {

@@ -1,9 +1,9 @@
 import test_tabs { css, open_tab }
-import ../browsing { choose_late, scrub_to }
+import ../browsing { choose_late, scrub_to, switch_on }
 import ../calendar { Time, hours_text, time_text }
 import ../craft { Step, Task }
 import ../hours { Activity, Hours }
-import ../samples { combinations }
+import ../samples { all_but_the_air, combinations }
 
 // A slow second opinion. It reads the log directly, and shares no rule with the replay.
 
@@ -267,14 +267,18 @@ fn Opinion.expected_rack(self, time: Time) -> List<Text> {
 
 test "the page's presses and rack agree with the second opinion at every quarter" with test_tabs {
   set_time_limit(120s)
-  opinion = opinion_of(as_it_happened)
-  midnight = calendar.november(each(2..=13), 0)
+
+  // The second nipping press is tried from the day when Choir Hymnals goes into it.
+  second_press = each(false, true)
+  opinion = opinion_of(Changes { second_press })
+  midnight = calendar.november(if second_press { each(10..=13) } else { each(2..=13) }, 0)
   tab = open_tab("/")
+  switch_on(tab, opinion.changes)
   for time in max(midnight, calendar.start)..min(midnight + calendar.day, calendar.end + 1) {
     scrub_to(tab, time)
     expect tab.texts(css(".rack > span")) == opinion.expected_rack(time)
     for press in Press.all {
-      if press == :second_nipping and not opinion.changes.second_press { continue }
+      if press == :second_nipping and not second_press { continue }
       shown = tab.texts(css(".{press.name} p"))
       for line in opinion.expected_press(press, time) { expect shown.has(line) }
     }
@@ -330,10 +334,11 @@ fn Opinion.expected_blockers(self, order: orders.Order, wait: Wait) -> List<(Tex
 
 test "each job's sheet has the second opinion's account, hold-ups and blockers" with test_tabs {
   set_time_limit(120s)
-  opinion = opinion_of(as_it_happened)
+  opinion = opinion_of(each(as_it_happened, all_but_the_air))
   order = orders.all[each(0..14)]
   tab = open_tab("/")
   tab.click(css(".lane-{order.number} button"))
+  switch_on(tab, opinion.changes)
   scrub_to(tab, calendar.end)
 
   stay = List.filled_by(calendar.end, time => opinion.expected_activity(order, time))
@@ -372,13 +377,15 @@ test "each job's sheet has the second opinion's account, hold-ups and blockers" 
 
 test "each late job jumps to the second opinion's longest wait before it was due" with test_tabs {
   set_time_limit(120s)
-  opinion = opinion_of(as_it_happened)
+  opinion = opinion_of(combinations[each(0..combinations.size)])
   late = orders.all.filter(
     order => order.due < calendar.end and opinion.expected_activity(order, order.due) is not none
   )
-  expect late.size == 5
+  if opinion.changes == as_it_happened { expect late.size == 5 }
   tab = open_tab("/")
+  switch_on(tab, opinion.changes)
   scrub_to(tab, calendar.end)
+  expect tab.count(css(".late-job")) == late.size
   for order in late {
     longest = opinion.expected_waits(order)
         .filter(wait => wait.from < order.due)
