@@ -1,6 +1,8 @@
 // Whatever the window's size, nothing is hidden or out of the keyboard's reach.
 import test_tabs { BrowserTab, becomes_true, css, open_tab, wait }
-import ./browsing { choose_late, open_at }
+import ./browsing { choose_late, open_at, switch_on }
+import ./changes { Change }
+import ./samples { all_but_the_air }
 
 with test_tabs
 
@@ -32,13 +34,20 @@ test "tabbing back up to the records' tabs brings them into sight" {
 
 test "every control is clear of the bar when it's tabbed back to" {
   set_time_limit(120s)
-  (width, record) = each((1280, "Timeline"), (700, "Ledger"), (320, "Timeline"))
+  (width, record) = each(
+    (1280, "Timeline"),
+    (700, "Ledger"),
+    (320, "Timeline"),
+    (1280, "Comparison"),
+    (320, "Comparison"),
+  )
   tab = open_tab("/")
   tab.resize(width, 560)
-  tab.click(record)
   if each(false, true) { choose_late(tab, "Wedding Album") }
+  if record == "Comparison" { switch_on(tab, all_but_the_air) }
+  tab.click(record)
   tab.scroll_by(css(".clock"), 0.0, 5000.0)
-  tab.focus(css(".jobs .lane:last-child button, .ledger tbody tr:last-child button"))
+  tab.focus(css(".jobs .lane:last-child button, .panel tbody tr:last-child button"))
   expect tab.count(css("main :focus")) == 1
   while tab.count(css("main :focus")) == 1 {
     // A panel may be taller than the window, so only buttons have to show in full.
@@ -82,10 +91,45 @@ test "on a small phone, Play doesn't cover the state of the air" {
 test "no part of the bar covers another, at any width" {
   set_time_limit(120s)
   tab = open_at(11, 13)
+  if each(false, true) { switch_on(tab, all_but_the_air) }
   for width in 320..=1280 by 32 {
     tab.resize(width, 640)
-    parts = tab.bounding_boxes(css(".clock, .scrubber, .controls > *"))
+    parts = tab.bounding_boxes(css(".clock, .scrubber, .controls > *, .notice p"))
     for i, one in parts { expect not parts[..i].any(other => other.overlaps(one)) }
     expect not tab.overflows_horizontally(css("html"))
+  }
+}
+
+test "the notice stays in sight at the foot of the page" {
+  tab = open_tab("/")
+  tab.resize(each(320, 1280), 640)
+  switch_on(tab, all_but_the_air)
+  tab.scroll_by(css(".clock"), 0.0, 9000.0)
+  wait(1s)
+  expect bottom_of(tab, css(".switches")) < 0.0
+  expect 0.0 < bottom_of(tab, css(".notice strong")) <= bottom_of(tab, css(".transport"))
+  expect not tab.overflows_horizontally(css(".notice p"))
+}
+
+test "on a small phone, a tap turns each change on, and no column or tab is cut off" {
+  set_time_limit(120s)
+  tab = test_tabs.open_blank_tab()
+  tab.add_touch_screen()
+  tab.resize(320, 640)
+  tab.visit("/")
+  choose_late(tab, "Choir Hymnals")
+  tab.click("When you chose it")
+  for change in Change.all {
+    tab.tap(change.label)
+    expect tab.is_checked(change.label)
+    for part in [
+      "html",
+      "[role=tablist]",
+      ".comparison .figures",
+      ".verdicts",
+      ".beside .figures",
+    ] {
+      expect not tab.overflows_horizontally(css(part))
+    }
   }
 }
