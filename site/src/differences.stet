@@ -104,13 +104,16 @@ pub fn Pair.lines(self) -> List<Line> { of_accounts(@actual.hours(), @changed.ho
 pub proof fn differences_add_up_to_the_verdict(actual: Shop, changed: Shop, both: Pair) {
   require actual.jobs.has(both.actual) and changed.jobs.has(both.changed)
   require both.actual.arrived_at() == both.changed.arrived_at()
-  claim if both.verdict(changed.now) is :gained(gain) {
-    both.lines().sum(line => if line.measure is :spent_on(_) { line.difference() } else { 0 })
-        == -gain
-      and both.lines().last() is some(total)
-      and total.measure == :stay
-      and total.difference() == -gain
-  }
+  claim if both.verdict(changed.now) is :gained(gain) { differ_by(both.lines(), -gain) }
+}
+
+// The headings' differences add up to this amount, and so does the total at the foot.
+spec fn differ_by(lines: [Line], amount: Int) -> Bool {
+  lines.sum(line => if line.measure is :spent_on(_) { line.changed - line.actual } else { 0 })
+      == amount
+    and lines.last() is some(total)
+    and total.measure == :stay
+    and total.changed - total.actual == amount
 }
 
 fn jobs_out(bindery: Shop) -> Int { bindery.jobs.count(each => each.left_at() is not none) }
@@ -119,6 +122,8 @@ fn hours_late(bindery: Shop) -> Quarters { bindery.jobs.sum(each => each.latenes
 
 // These are in the order of the account.
 fn of_accounts(actual: Hours, changed: Hours) -> List<Line> {
+  claim differ_by(result, changed.total() - actual.total())
+
   [
     spent_on(:handwork, actual, changed),
     Line { measure: :drying, actual: actual.drying(), changed: changed.drying() },
