@@ -27,12 +27,15 @@ Four switches replay the same orders in a changed shop, in any combination. The 
 - **Tomas mends and letters,** as fast as Ruth, and is named in waits for that work.
 - **A dehumidifier** keeps the air fair.
 
+A changed shop may close with a book half in a press. It holds the press overnight, and its card and lane say that it was left until opening.
+
 Changes apply from the first morning, whenever they're switched. The whole page then shows that fortnight, and the bar at the top says that it isn't what happened. Switching neither moves the clock nor starts or stops play. An open sheet stays on its job, but drops **When it got stuck** and **When you chose it**.
 
-While any change is on, what happened stands beside the changed shop, both up to the clock:
+While any change is on, a **Comparison** tab has what happened beside the changed shop, both up to the clock. It opens by itself, unless another tab has been picked.
 
 - **For the shop,** jobs out, jobs late, hours late and every line of the account each have both figures and their difference. An overdue job is late up to the clock. A job's sheet has the same for its own account.
 - **Each job booked so far has a verdict.** If it has left in both, that's "22 h sooner", "22 h later" or "Same". If in only one, it's "At least 3 h sooner" or "later", measured to the clock, or just "Sooner" or "Later" at the moment it leaves. If in neither, it's "Too soon to say".
+- **Gains and losses** are marked alike, by an arrow and a colour, and the jobs sort by verdict. Choosing one works as in the ledger.
 - **A change alters only the waiting.** A job that has left in both has the same handwork and usual drying in both, and its other lines' differences add up to how much sooner or later it left.
 - **The old rules hold in every combination.** Hours add up to the whole stay, nothing shows from later in either fortnight, and figures depend only on the moment and on which changes are on.
 
@@ -49,7 +52,7 @@ While any change is on, what happened stands beside the changed shop, both up to
 
 ### Proved
 
-These hold for any log of events that replays, in any order. A log panics if an event is from before the fortnight, is out of turn, or has a binder or press that's taken or won't do, which is checked as it runs. The log is believed about how long handwork took.
+These hold for any log of events that replays, in any order, and with any changes on. A log panics if an event is from before the fortnight, is out of turn, or has a binder or press that's taken or won't do, which is checked as it runs. The log is believed about how long handwork took.
 
 - **A job's handwork, drying and delay add up to its whole stay,** nights included (shop.stet). Time is kept in quarters of an hour, so no hours are rounded.
 - **Nothing from later in the log leaks into a snapshot.** Two logs that agree up to a moment give identical snapshots of it (replay.stet).
@@ -58,36 +61,41 @@ These hold for any log of events that replays, in any order. A log panics if an 
 - **What a hold-up names was in the way at the moment that it jumps to.** A replay to that moment has the job stuck for that cause, with that same hold-up as its current one (replay.stet). Each book that's named is in a press that the job could use, and is wet, dry or going in, as it's said to be. Each binder who's named could do the work, and has that other book in hand or is free, as is said. Something is always named. No such press is left out of a wait for a press, and no such binder out of a wait for a binder (blame.stet).
 - The late jobs are just those that left after they were due, or are still in the shop after that (shop.stet).
 - Of a late job's hold-ups that began before it was due, none is longer than the one that's picked. None is picked for a job that isn't late (hold_ups.stet, replay.stet).
-- No press holds two books, no binder has two in hand, and no two jobs have one number (shop.stet).
+- No press holds two books, no binder has two in hand, and no two jobs have one number. No book is in a press that the shop hasn't got, or with a binder who can't do its work there (shop.stet).
+- **No verdict has to be taken back.** A figure is exact just when the job has left both shops, and it's too soon to say just when it has left neither. "At least" has the right side, is measured to the clock, and is less than the final difference (differences.stet). Its wording and its mark are only tested.
+- **A sheet's differences add up to its verdict,** for a job that came into both shops at one moment and has left both (differences.stet).
 - Fresh paste takes twice as long in damp air. While the air holds, the drying that remains counts down exactly, and when it turns, a fair quarter counts for two damp ones (paste.stet). Finishing a step's handwork starts all the drying that its ticket asks for (job.stet). Each wet book dries by the air of that quarter, and no event dries or moves it. A book in a press stays there until an event takes it out, and one that dries there is dated from that moment (shop.stet).
 
-The proofs stop at the snapshot, and none says what a view draws or where a click goes. They also take the opening hours, who can do what, where one hold-up ends and the next begins, and the other changes of a job's stage as the code gives them.
+The proofs stop at the snapshot, and none says what a view draws or where a click goes. They also take the opening hours, who can do what, which presses a shop has, where one hold-up ends and the next begins, and the other changes of a job's stage as the code gives them.
 
 ### Checked by the compiler
 
-No view can read the log, the order book or the damp's dates, or replay to another moment. Only playhead.stet may read and replay the log, by the `only` lines in package.stet. That it passes on nothing from later, and that nothing keeps a figure from a moment shown before, are only tested.
+No view can read a log, the order book or the damp's dates, or replay to another moment. Only playhead.stet may read and replay the logs, by the `only` lines in package.stet. That it passes on nothing from later, and that nothing keeps a figure from a moment shown before, are only tested.
 
 ### Only tested
 
 - **The page shows nothing from later.** It's compared with a page whose log stops at the moment on the clock: just before every event, on every job's sheet at 11:00 each day, and after each late job's jump. The sizes of the bars are compared only after the jumps.
-- The page shows the same played forward as scrubbed back, and the figures on it add up.
-- **A slow second opinion,** which reads the log directly, agrees on every quarter of every job in the fortnight. It agrees with the page on the presses and the rack at every quarter, on each job's final account, on when each hold-up begins, what it loses, what it names and how long its job had already waited, and on each late job's jump.
+- **Nor does a changed page,** which is compared with one whose two logs both stop at the clock. That's done at one moment in every combination, and, with all but the dehumidifier on, just before each of the first ten jobs leaves either fortnight.
+- The page shows the same played forward as scrubbed back, and the figures on it add up, both as it happened and in one changed shop. It shows the same after switching in two different orders.
+- **In all 16 combinations, the log follows the shop's habits.** Each binder's choice at every quarter is worked out again from the rules above, and arrivals, due dates and lengths of work are as ordered. A job that has left both shops has the same handwork and usual drying in both.
+- The shop's figures in the comparison, the switches, and what a switch does to an open sheet.
+- **A slow second opinion,** which reads the log directly, agrees on every quarter of every job in all 16 combinations. It agrees with the page on the presses and the rack at every quarter, on each job's final account, on when each hold-up begins, what it loses, what it names and how long its job had already waited, and on each late job's jump. The jumps are read back in all 16. The rest is read back as it happened and in one changed shop, where the presses are read from Tue 10.
 - **The presses and the rack across a turn of the air.** No paste in the fortnight is partway dry at a turn, so the page is given another log, in which two are.
 - **On generated logs,** a hold-up never takes in a separate wait, the day book has a line for every event, and the presses and benches agree on who's at work.
-- Tab reaches the margin and the records, and neither the focus nor the clock is covered, at several widths from 320 pixels.
-- In this fortnight, no job waits for a binder while one who could do the work is idle.
+- Tab reaches the margin and the records, and neither the focus nor the clock is covered, at several widths from 320 pixels. At that width the switches take a tap, the notice stays in sight and the comparison loses no column.
+- In every combination, no job waits for a binder while one who could do the work is idle.
 - How events move a job through its steps, the opening hours, how late a job is, and the controls. The ledger, day book and timeline are read back at chosen moments, against answers worked out from the log.
 
 ## The code
 
 It's all in site/src.
 
-- **The rules** are calendar, paste, craft, track, hours, job, waiting, shop, hold_ups, usage and replay. blame and proofs/ are only for their proofs.
-- **The invention** is in invention/. orders has the jobs and the damp spell, and fortnight works through them to write the log. The page gets that from archive, where a test can put another.
+- **The rules** are calendar, changes, paste, craft, track, hours, job, waiting, shop, hold_ups, usage, replay and differences. blame and proofs/ are only for their proofs.
+- **The invention** is in invention/. orders has the jobs and the damp spell, and fortnight works through them to write a log. What happened is written when the page is built, and a changed shop's log at each switch. The page gets them from archive, where a test can put another.
 - **The state** is playhead and choice.
 - **The views** start at app, with help from scale, lanes, notes and wording.
 
-The ledger is Stet's data_table, and the tabs, tooltips, dialog, shortcuts, icons and base look are Stet's too. These parts were left:
+The ledger and the comparison's tables are Stet's data_table, and the tabs, tooltips, dialog, shortcuts, icons and base look are Stet's too. These parts were left:
 
 - range_slider has two thumbs, and the scrubber needs one.
 - zoomable would take the timeline out of line with the scrubber above it.
