@@ -8,15 +8,20 @@ A dashboard that replays two invented weeks in a three-person hand bindery. It s
 
 It's written in Stet, and has no server. Stet's pages are experimental, and this one has been tried only in Chromium.
 
-## Questions for the owner
-
-- **Should a switch drop "Back to the late jobs" too?** The ticket drops two of the sheet's buttons and doesn't name this one, so it stays. It still closes the sheet and goes back to the moment when the job was chosen, in whichever fortnight is on show.
-
 ## Using it
 
 The page opens on the last morning, with five jobs late. Press **Replay the fortnight** to watch from the first Monday, or drag the scrubber. P plays and pauses, and the left and right arrows step.
 
 Choose a late job to open its sheet. The replay jumps to the moment it got stuck, names what was in the way and splits its hours. Below the presses are a timeline, a ledger to sort and the day book. **How it's counted** explains the headings and lists the keys.
+
+## Shares of the stay
+
+The switch **Shares of the stay** is off when the page opens. While it's on, these show each figure as a share of the stay so far, in place of its hours: the account on a job's sheet, the shop's account (out of all jobs' stays), the line under each late job, and the ledger's Handwork, Drying, Avoidable delay and Shop shut columns, which then sort by the shares shown. All else stays in hours.
+
+- **A share is a whole number,** such as "22%". It's less than one point from the exact one, and reads the same wherever it's shown.
+- **Shares add up as the hours do,** to each subtotal and to 100%. So a share isn't always the nearest whole number. The 100 points are split among handwork, drying and delay, and then each subtotal's points among its own lines. Each is rounded down, and the points left over go to those that lost most by it, or in a tie to the one listed first. Three equal thirds read 34%, 33% and 33%.
+- **The stay keeps its hours.** An account's foot reads "100% of 98 h". Where the stay is still nothing, each share is "–" and sorts as 0%, and the foot is "0 h".
+- **It isn't a change to the shop.** It brings up no notice, and **As it happened** leaves it alone. It doesn't move the clock, start or stop play, or drop a sheet's buttons.
 
 ## What if the shop had been run differently?
 
@@ -29,7 +34,7 @@ Four switches replay the same orders in a changed shop, in any combination. The 
 
 A changed shop may close with a book half in a press. It holds the press overnight, and its card and lane say that it was left until opening.
 
-Changes apply from the first morning, whenever they're switched. The whole page then shows that fortnight, and the bar at the top says that it isn't what happened. Switching neither moves the clock nor starts or stops play. An open sheet stays on its job, but drops **When it got stuck** and **When you chose it**.
+Changes apply from the first morning, whenever they're switched. The whole page then shows that fortnight, and the bar at the top says that it isn't what happened. Switching neither moves the clock nor starts or stops play. An open sheet stays on its job, but drops **When it got stuck** and **When you chose it**. **Back to the late jobs** stays, and goes back to the moment when the job was chosen, in whichever fortnight is on show.
 
 While any change is on, a **Comparison** tab has what happened beside the changed shop, both up to the clock. It opens by itself, unless another tab has been picked.
 
