@@ -51,7 +51,7 @@ body { font-variant-numeric: lining-nums tabular-nums; }
 .floor, .margin { display: grid; grid-template-columns: minmax(0, 1fr); gap: 1rem; }
 
 /* Whatever gets the focus is scrolled clear of the bar at the top. */
-.spread :is(button, [tabindex]) { scroll-margin-top: var(--below-transport); }
+.spread :is(button, input, [tabindex]) { scroll-margin-top: var(--below-transport); }
 
 /* The margin fills the window, so any space below .spread would push it up under the bar. */
 @media (width >= 68rem) {
@@ -64,7 +64,7 @@ body { font-variant-numeric: lining-nums tabular-nums; }
     padding: 0.25rem 0.5rem;
     overflow-y: auto;
   }
-  .margin :is(button, [tabindex]) { scroll-margin-top: 0; }
+  .margin :is(button, input, [tabindex]) { scroll-margin-top: 0; }
 }
 
 h2 {

@@ -15,6 +15,7 @@ import ./records { Records }
 import ./replay { Snapshot }
 import ./shop { Shop }
 import ./transport { Transport }
+import ./units { SharesSwitch }
 import ./what_if { Switches }
 
 with Archive = archive.Invented {}
@@ -56,6 +57,7 @@ view Dashboard(snapshot: Snapshot, actual: Shop?) {
     </div>
     // It scrolls by itself, so the keyboard has to reach it even when it holds no button.
     <section class="margin" tabindex="0" aria-label="Jobs and their hours">
+      <SharesSwitch/>
       if choice.chosen is some(chosen) {
         <JobSheet chosen={chosen} snapshot={snapshot} actual={actual}/>
       } else {

@@ -1,10 +1,11 @@
 // The jobs that are late so far, with the most overdue first.
 import icons { Icon }
-import ./calendar { Time, hours_text }
+import ./calendar { Time }
 import ./choice
 import ./job { Job }
 import ./shop { Shop }
 import ./split { SplitBar }
+import ./units
 import ./wording
 
 pub view LateJobs(bindery: Shop) {
@@ -30,9 +31,6 @@ view LateJob(subject: Job, now: Time) {
     <cite>{subject.ticket.title}</cite>
     <span class="late">{wording.standing(subject, now)} <Icon name={icons.chevron_right}/></span>
     <span class="whole"><SplitBar counted={counted}/></span>
-    <small class="whole muted">
-      "{hours_text(counted.handwork)} handwork · {hours_text(counted.drying())} drying · "
-      "{hours_text(counted.delay())} delay ({hours_text(counted.avoidable())} avoidable)"
-    </small>
+    <small class="whole muted">{wording.summary(counted, units.chosen, subject.stay(now))}</small>
   </button>
 }

@@ -50,8 +50,9 @@ test "every control is clear of the bar when it's tabbed back to" {
   tab.focus(css(".jobs .lane:last-child button, .panel tbody tr:last-child button"))
   expect tab.count(css("main :focus")) == 1
   while tab.count(css("main :focus")) == 1 {
-    // A panel may be taller than the window, so only buttons have to show in full.
-    if tab.count(css("button:focus")) == 1 { expect is_below_the_bar(tab, css("button:focus")) }
+    // A panel may be taller than the window, so only controls have to show in full.
+    control = css("button:focus, input:focus")
+    if tab.count(control) == 1 { expect is_below_the_bar(tab, control) }
     tab.press("shift+tab")
   }
 }
@@ -131,5 +132,20 @@ test "on a small phone, a tap turns each change on, and no column or tab is cut 
     ] {
       expect not tab.overflows_horizontally(css(part))
     }
+  }
+}
+
+test "on a small phone, a tap turns shares on and off, and the account's foot keeps to one line" {
+  tab = test_tabs.open_blank_tab()
+  tab.add_touch_screen()
+  tab.resize(320, 640)
+  tab.visit("/")
+  tab.press_in("Moment", "right")
+  height = tab.bounding_box(css(".total")).height
+  for foot in ["100% of 1699¾ h", "1699¾ h"] {
+    tab.tap("Shares of the stay")
+    expect tab.texts(css(".total dd")) == [foot]
+    expect tab.bounding_box(css(".total")).height == height
+    expect not tab.overflows_horizontally(css("html"))
   }
 }

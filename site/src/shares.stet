@@ -3,6 +3,12 @@
 import ./calendar { Quarters }
 import ./hours { Activity, Hours }
 
+pub type Unit = hours | shares
+
+pub fn Unit.amounts(self, counted: Hours) -> Hours {
+  if self == :shares { of(counted) } else { counted }
+}
+
 // The same account, scaled to a stay of 100. With no stay yet, every line is 0.
 pub fn of(counted: Hours) -> Hours {
   require Activity.all.all(heading => counted.spent_on(heading) >= 0)

@@ -1,6 +1,7 @@
 // Hours split among handwork, drying and delay, as a bar and as an account that adds up.
-import ./calendar { Quarters, hours_text }
+import ./calendar { Quarters }
 import ./hours { Activity, Hours }
+import ./units
 import ./wording
 
 // Unlike the ruler, the bar is to scale.
@@ -14,30 +15,33 @@ pub view SplitBar(counted: Hours) {
 
 // `stay` comes from the clock, and not from adding up the lines above it.
 pub view Account(counted: Hours, stay: Quarters, stay_label: Str) {
+  shown = units.chosen.amounts(counted)
+
   <SplitBar counted={counted}/>
   <dl class="account">
-    <Line label="Handwork" length={counted.handwork} class="head keyed is-handwork"/>
-    <Line label="Drying" length={counted.drying()} class="head"/>
-    <Part counted={counted} activity={:drying}/>
-    <Part counted={counted} activity={:damp}/>
-    <Line label="Delay" length={counted.delay()} class="head"/>
-    <Part counted={counted} activity={:dry_book}/>
-    <Part counted={counted} activity={:full_press}/>
-    <Part counted={counted} activity={:no_binder}/>
-    <Line label="avoidable" length={counted.avoidable()} class="brace late"/>
-    <Part counted={counted} activity={:shut}/>
-    <Line label={stay_label} length={stay} class="total"/>
+    <Line label="Handwork" amount={shown.handwork} stay={stay} class="head keyed is-handwork"/>
+    <Line label="Drying" amount={shown.drying()} stay={stay} class="head"/>
+    <Part shown={shown} activity={:drying} stay={stay}/>
+    <Part shown={shown} activity={:damp} stay={stay}/>
+    <Line label="Delay" amount={shown.delay()} stay={stay} class="head"/>
+    <Part shown={shown} activity={:dry_book} stay={stay}/>
+    <Part shown={shown} activity={:full_press} stay={stay}/>
+    <Part shown={shown} activity={:no_binder} stay={stay}/>
+    <Line label="avoidable" amount={shown.avoidable()} stay={stay} class="brace late"/>
+    <Part shown={shown} activity={:shut} stay={stay}/>
+    <div class="total"><dt>{stay_label}</dt><dd>{wording.whole_stay(units.chosen, stay)}</dd></div>
   </dl>
 }
 
-view Part(counted: Hours, activity: Activity) {
+view Part(shown: Hours, activity: Activity, stay: Quarters) {
   <Line
     label={wording.heading(activity)}
-    length={counted.spent_on(activity)}
+    amount={shown.spent_on(activity)}
+    stay={stay}
     class="part keyed is-{activity.name}"
   />
 }
 
-view Line(label: Str, length: Quarters, ...div) {
-  <div ...><dt>{label}</dt><dd>{hours_text(length)}</dd></div>
+view Line(label: Str, amount: Int, stay: Quarters, ...div) {
+  <div ...><dt>{label}</dt><dd>{wording.part_of_stay(amount, units.chosen, stay)}</dd></div>
 }

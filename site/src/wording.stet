@@ -1,9 +1,10 @@
 // How the page puts things into words.
-import ./calendar { Time, hours_text, time_text }
+import ./calendar { Quarters, Time, hours_text, time_text }
 import ./differences { Line, Measure, Verdict }
 import ./hold_ups { Blocker }
-import ./hours { Activity }
+import ./hours { Activity, Hours }
 import ./job { Job, Work }
+import ./shares { Unit }
 
 pub table heading(activity: Activity) -> Str {
   :handwork   => "Handwork"
@@ -13,6 +14,28 @@ pub table heading(activity: Activity) -> Str {
   :full_press => "No press: in proper use"
   :no_binder  => "Waiting for a binder"
   :shut       => "Shop shut"
+}
+
+// `amount` is already in this unit.
+pub fn part_of_stay(amount: Int, unit: Unit, stay: Quarters) -> Text {
+  match unit {
+    :hours => hours_text(amount)
+    :shares if stay == 0 => "–"
+    :shares => "{amount}%"
+  }
+}
+
+pub fn whole_stay(unit: Unit, stay: Quarters) -> Text {
+  if unit == :shares and stay > 0 { "100% of {hours_text(stay)}" } else { hours_text(stay) }
+}
+
+pub fn summary(counted: Hours, unit: Unit, stay: Quarters) -> Text {
+  shown = unit.amounts(counted)
+  handwork = part_of_stay(shown.handwork, unit, stay)
+  drying = part_of_stay(shown.drying(), unit, stay)
+  delay = part_of_stay(shown.delay(), unit, stay)
+  avoidable = part_of_stay(shown.avoidable(), unit, stay)
+  "{handwork} handwork · {drying} drying · {delay} delay ({avoidable} avoidable)"
 }
 
 // These are the words before a job's title.

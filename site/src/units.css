@@ -1,0 +1,1 @@
+label { justify-self: start; margin: 0; }

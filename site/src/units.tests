@@ -1,0 +1,98 @@
+import test_tabs { BrowserTab, css, open_tab, wait }
+import ./browsing { choose_late, clock, everything_shown, open_at, scrub }
+
+with test_tabs
+
+const switch_label = "Shares of the stay"
+
+fn open_in_shares(date: Int = 13, hours: Int = 11) -> BrowserTab {
+  tab = open_at(date, hours)
+  tab.click(switch_label)
+  tab
+}
+
+// Handwork; drying and its two lines; delay, three waits, avoidable and shop shut; and the foot.
+fn account(tab: BrowserTab) -> Text { tab.texts(css(".account dd")).join("|") }
+
+test "the shop's account is in shares of all the stays, under a sentence in hours" {
+  tab = open_in_shares()
+  expect account(tab) == "14%|16%|13%|3%|70%|2%|2%|8%|12%|58%|100% of 1698 h"
+  expect tab.texts(css(".finding strong")) == ["95%", "267½ h", "199¾ h"]
+}
+
+test "a late job's line is in shares, and its lateness in hours" {
+  tab = open_in_shares()
+  expect tab.texts(css(".late-job:first-of-type :is(cite, .late, small)"))
+    == ["Choir Hymnals", "47 h overdue", "10% handwork · 10% drying · 80% delay (15% avoidable)"]
+  expect tab.texts(css(".late-job:last-of-type :is(cite, .late, small)"))
+    == ["Kitchen Notebook", "1 h overdue", "9% handwork · 2% drying · 89% delay (28% avoidable)"]
+}
+
+test "a sheet's account turns to shares, and the clock and the sheet's buttons stay" {
+  tab = open_tab("/")
+  choose_late(tab, "Choir Hymnals")
+  tab.click(switch_label)
+  expect clock(tab) == "Monday 9 November 15:45"
+  expect account(tab) == "14%|5%|4%|1%|81%|0%|3%|7%|10%|71%|100% of 170¾ h"
+  for button in ["When it got stuck", "When you chose it", "Back to the late jobs"] {
+    expect tab.is_visible(button)
+  }
+}
+
+test "with no stay yet, each share is a dash" {
+  tab = open_in_shares(date: 2, hours: 8)
+  expect account(tab) == "–|–|–|–|–|–|–|–|–|–|0 h"
+  scrub(tab, 2, 12)
+  tab.click(css(".jobs cite", text: "Family Bible"))
+  expect account(tab) == "–|–|–|–|–|–|–|–|–|–|0 h"
+  scrub(tab, 2, 12, minutes: 15)
+  expect account(tab) == "0%|0%|0%|0%|100%|0%|0%|100%|100%|0%|100% of ¼ h"
+}
+
+test "the page opens in hours, and is just as it was once shares are off again" {
+  tab = open_tab("/")
+  if each(false, true) { choose_late(tab, "Wedding Album") }
+  expect not tab.is_checked(switch_label)
+  before = everything_shown(tab)
+  tab.click(switch_label)
+  expect tab.is_checked(switch_label) and tab.count(css(".notice p")) == 0
+  tab.click(switch_label)
+  expect everything_shown(tab) == before
+}
+
+test "hold-ups, the comparison and the other records stay in hours" {
+  tab = open_tab("/")
+  tab.click("Empty presses first")
+  choose_late(tab, "Parish Registers")
+  tab.click("When you chose it")
+  tab.click(each("Comparison", "Timeline", "Day book"))
+  the_rest = css(".transport, .floor, .margin section > :not(.account), .panel")
+  before = tab.texts(the_rest)
+  tab.click(switch_label)
+  expect tab.texts(the_rest) == before and account(tab).contains("100% of")
+  expect tab.count(css(".beside")) == 1 and tab.count(css(".hold-up")) > 0
+}
+
+test "the switch neither moves the clock nor starts or stops play" {
+  tab = open_in_shares(date: 4, hours: 12)
+  wait(1s)
+  expect clock(tab) == "Wednesday 4 November 12:00" and tab.is_visible("Play")
+  tab.click("Play")
+  for _ in 0..2 {
+    before = clock(tab)
+    tab.click(switch_label)
+    expect clock(tab) == before
+    wait(750ms)
+    expect clock(tab) != before and tab.is_visible("Pause")
+  }
+}
+
+test "the keyboard reaches the switch, and turns it on and off" {
+  tab = open_tab("/")
+  tab.focus("Speed")
+  for _ in 0..2 { tab.press("tab") }
+  for foot in ["100% of 1698 h", "1698 h"] {
+    tab.press("space")
+    expect tab.is_focused(switch_label) and tab.texts(css(".total dd")) == [foot]
+  }
+}
