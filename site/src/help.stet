@@ -22,7 +22,7 @@ pub view Help(on.close) {
         <shortcuts.Sheet commands={keys.commands}/>
       </section>
       <section><TheChanges/></section>
-      <section><Comparing/></section>
+      <section><Comparing/><Shares/></section>
     </div>
     <footer><button on.click={on.close()}>"Close"</button></footer>
   </dialog.Dialog>
@@ -82,5 +82,19 @@ view Comparing() {
   <p>
     "A change alters only the waiting. Handwork and usual drying differ only while a job is further "
     "on in one fortnight than in the other."
+  </p>
+}
+
+view Shares() {
+  <h2>"Shares of the stay"</h2>
+  <p>
+    "This switch shows the accounts, the line under each late job and the ledger as shares of the "
+    "stay so far. The shop’s are out of all jobs’ stays. A dash means that there’s no stay yet. "
+    "The stay itself, lateness, hold-ups and comparisons keep their hours."
+  </p>
+  <p>
+    "Shares are whole numbers, rounded up or down so that they add up to each subtotal and to 100%. "
+    "Each is less than one point from the exact share, though not always the nearest, so equal "
+    "hours can be a point apart."
   </p>
 }

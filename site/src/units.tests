@@ -96,3 +96,11 @@ test "the keyboard reaches the switch, and turns it on and off" {
     expect tab.is_focused(switch_label) and tab.texts(css(".total dd")) == [foot]
   }
 }
+
+test "the help explains the shares, and how they're rounded" {
+  tab = open_tab("/")
+  tab.click("How it’s counted")
+  for words in [switch_label, "shares of the stay so far", "add up to each subtotal and to 100%"] {
+    expect tab.has_text(css(".help"), words)
+  }
+}
