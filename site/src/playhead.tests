@@ -159,3 +159,20 @@ test "just before a job leaves either fortnight, the comparison doesn't give it 
     expect_no_leak(all_but_the_air, subject.ticket.title, left - 1)
   }
 }
+
+test "shares that are scrubbed back to are what they would be if the logs stopped there" {
+  set_time_limit(120s)
+  wanted = each(as_it_happened, all_but_the_air)
+  time = november(12, 13)
+  whole = open_tab("/")
+  whole.click("Shares of the stay")
+  switch_on(whole, wanted)
+  open_record(whole, "Ledger")
+  scrub_to(whole, time)
+  cut = open_with_no_future(time, wanted)
+  cut.click("Shares of the stay")
+  open_record(cut, "Ledger")
+  expect whole.screen() == cut.screen() and whole.has_text(css(".total"), "100% of")
+  for tab in [whole, cut] { tab.click(css(".ledger cite", text: "County Atlas")) }
+  expect whole.screen() == cut.screen()
+}
