@@ -12,6 +12,8 @@ pub fn Unit.amounts(self, counted: Hours) -> Hours {
 // The same account, scaled to a stay of 100. With no stay yet, every line is 0.
 pub fn of(counted: Hours) -> Hours {
   require Activity.all.all(heading => counted.spent_on(heading) >= 0)
+  claim if counted.total() == 0 { result == Hours {} } else { result.total() == 100 }
+  claim if counted.total() > 0 { are_near(result, counted, counted.total()) }
 
   stay = counted.total()
   if stay == 0 { return Hours {} }
@@ -32,9 +34,33 @@ pub fn of(counted: Hours) -> Hours {
   }
 }
 
+// Every line and every subtotal is less than one point from its exact share of this stay.
+pub spec fn are_near(shown: Hours, counted: Hours, stay: Quarters) -> Bool {
+  is_near(shown.drying(), counted.drying(), stay)
+    and is_near(shown.avoidable(), counted.avoidable(), stay)
+    and is_near(shown.delay(), counted.delay(), stay)
+    and every line: Activity { is_near(shown.spent_on(line), counted.spent_on(line), stay) }
+}
+
+spec fn is_near(points: Int, length: Quarters, stay: Quarters) -> Bool {
+  -stay < points * stay - 100 * length < stay
+}
+
+// Rounding never blames a line that has no hours, or puts a share out of range.
+pub proof fn no_share_comes_from_nothing(counted: Hours, heading: Activity) {
+  require every each: Activity { counted.spent_on(each) >= 0 }
+  claim 0 <= of(counted).spent_on(heading) <= 100
+  claim if counted.spent_on(heading) == 0 { of(counted).spent_on(heading) == 0 }
+}
+
 // Divides a subtotal's points among its lines. Each is rounded down, and the spare points go to
 // those that lost most by it, or in a tie to the earlier.
 fn divide(points: Int, lines: [Quarters], stay: Quarters) -> List<Int> {
+  proved require lines.size is 2 | 3 and stay > 0 and every line in lines { line >= 0 }
+  proved require is_near(points, lines.sum(), stay)
+  claim result.size == lines.size and result.sum() == points
+  claim every i, line in lines { is_near(result[i], line, stay) }
+
   rounded_down = lines.map(line => 100 * line / stay)
   lost = lines.map(line => 100 * line % stay)
   spare = points - rounded_down.sum()

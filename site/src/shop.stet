@@ -5,6 +5,7 @@ import ./craft { Binder, JobNumber, Press, Ticket }
 import ./hours { Activity, Hours }
 import ./job { Impossible, Job }
 import ./paste { Air, Paste }
+import ./shares
 import ./waiting
 
 pub type Event =
@@ -49,6 +50,25 @@ pub proof fn hours_add_up_to_the_stay(shop: Shop, index: Size) {
   claim counted.handwork + counted.drying() + counted.delay() == shop.jobs[index].stay(shop.now)
 }
 
+// Shares are worked out from an account's lines, but they're shares of the stay by the clock.
+pub proof fn shares_are_of_the_stay(shop: Shop, index: Size) {
+  require index < shop.jobs.size and shop.jobs[index].stay(shop.now) > 0
+
+  spec counted = shop.jobs[index].hours()
+  claim shares.of(counted).total() == 100
+  claim shares.are_near(shares.of(counted), counted, shop.jobs[index].stay(shop.now))
+}
+
+pub proof fn the_shops_shares_are_of_all_stays(shop: Shop) {
+  require all_stays(shop.jobs, shop.now) > 0
+  claim shares.of(shop.hours()).total() == 100
+  claim shares.are_near(shares.of(shop.hours()), shop.hours(), all_stays(shop.jobs, shop.now))
+}
+
+spec fn all_stays(jobs: [Job], now: Time) -> Int {
+  jobs.sum(each => (each.left_at() else now) - each.arrived_at())
+}
+
 pub fn Shop.new(changes: Changes = as_it_happened) -> Shop {
   Shop { changes, now: calendar.start, air: :fair, jobs: [] }
 }
@@ -58,12 +78,20 @@ pub fn Shop.find(self, number: JobNumber) -> read Job? {
 }
 
 pub fn Shop.hours(self) -> Hours {
+  claim result.total() == all_stays(@jobs, @now)
+  claim every heading: Activity { result.spent_on(heading) >= 0 }
   claim every heading: Activity {
     result.spent_on(heading) == @jobs.sum(each => each.history.time_in(heading))
   }
 
   var counted = Hours {}
-  for each in @jobs { counted.add(each.history) }
+  for i, subject in @jobs {
+    invariant counted.total() == all_stays(@jobs[..i], @now)
+    invariant every heading: Activity { counted.spent_on(heading) >= 0 }
+
+    counted.add(subject.history)
+  }
+
   counted
 }
 
