@@ -16,7 +16,7 @@ Choose a late job to open its sheet. The replay jumps to the moment it got stuck
 
 ## Shares of the stay
 
-The switch **Shares of the stay** is off when the page opens. While it's on, these show each figure as a share of the stay so far, in place of its hours: the account on a job's sheet, the shop's account (out of all jobs' stays), the line under each late job, and the ledger's Handwork, Drying, Avoidable delay and Shop shut columns, which then sort by the shares shown. All else stays in hours.
+The switch **Shares of the stay,** above the late jobs or a job's sheet, is off when the page opens. While it's on, these show each figure as a share of the stay so far, in place of its hours: the account on a job's sheet, the shop's account (out of all jobs' stays), the line under each late job, and the ledger's Handwork, Drying, Avoidable delay and Shop shut columns, which then sort by the shares shown. All else stays in hours.
 
 - **A share is a whole number,** such as "22%". It's less than one point from the exact one, and reads the same wherever it's shown.
 - **Shares add up as the hours do,** to each subtotal and to 100%. So a share isn't always the nearest whole number. The 100 points are split among handwork, drying and delay, and then each subtotal's points among its own lines. Each is rounded down, and the points left over go to those that lost most by it, or in a tie to the one listed first. Three equal thirds read 34%, 33% and 33%.
@@ -69,6 +69,7 @@ These hold for any log of events that replays, in any order, and with any change
 - No press holds two books, no binder has two in hand, and no two jobs have one number. No book is in a press that the shop hasn't got, or with a binder who can't do its work there (shop.stet).
 - **No verdict has to be taken back.** A figure is exact just when the job has left both shops, and it's too soon to say just when it has left neither. "At least" has the right side, is measured to the clock, and is less than the final difference (differences.stet). Its wording and its mark are only tested.
 - **A sheet's differences add up to its verdict,** for a job that came into both shops at one moment and has left both (differences.stet).
+- **Shares add up to 100, and each is less than one point from the exact one.** That's every line and subtotal, for a job out of its stay by the clock, and for the shop out of all the stays, once there's any stay (shop.stet). A line with no hours gets no share, and no line's is below 0 or above 100 (shares.stet). Which line gets a spare point is only tested.
 - Fresh paste takes twice as long in damp air. While the air holds, the drying that remains counts down exactly, and when it turns, a fair quarter counts for two damp ones (paste.stet). Finishing a step's handwork starts all the drying that its ticket asks for (job.stet). Each wet book dries by the air of that quarter, and no event dries or moves it. A book in a press stays there until an event takes it out, and one that dries there is dated from that moment (shop.stet).
 
 The proofs stop at the snapshot, and none says what a view draws or where a click goes. They also take the opening hours, who can do what, which presses a shop has, where one hold-up ends and the next begins, and the other changes of a job's stage as the code gives them.
@@ -84,6 +85,7 @@ No view can read a log, the order book or the damp's dates, or replay to another
 - The page shows the same played forward as scrubbed back, and the figures on it add up, both as it happened and in one changed shop. It shows the same after switching in two different orders.
 - **In all 16 combinations, the log follows the shop's habits.** Each binder's choice at every quarter is worked out again from the rules above, and arrivals, due dates and lengths of work are as ordered. A job that has left both shops has the same handwork and usual drying in both.
 - The shop's figures in the comparison, the switches, and what a switch does to an open sheet.
+- **The shares on the page** add up, are within a point of the hours on the page, read the same in the ledger, on a sheet and under a late job, and take nothing from later. That's checked at chosen moments, as it happened and in one changed shop. The dashes, the foot, the ledger's order and what the switch leaves alone are read back too.
 - **A slow second opinion,** which reads the log directly, agrees on every quarter of every job in all 16 combinations. It agrees with the page on the presses and the rack at every quarter, on each job's final account, on when each hold-up begins, what it loses, what it names and how long its job had already waited, and on each late job's jump. The jumps are read back in all 16. The rest is read back as it happened and in one changed shop, where the presses are read from Tue 10.
 - **The presses and the rack across a turn of the air.** No paste in the fortnight is partway dry at a turn, so the page is given another log, in which two are.
 - **On generated logs,** a hold-up never takes in a separate wait, the day book has a line for every event, and the presses and benches agree on who's at work.
@@ -95,9 +97,9 @@ No view can read a log, the order book or the damp's dates, or replay to another
 
 It's all in site/src.
 
-- **The rules** are calendar, changes, paste, craft, track, hours, job, waiting, shop, hold_ups, usage, replay and differences. blame and proofs/ are only for their proofs.
+- **The rules** are calendar, changes, paste, craft, track, hours, shares, job, waiting, shop, hold_ups, usage, replay and differences. blame and proofs/ are only for their proofs.
 - **The invention** is in invention/. orders has the jobs and the damp spell, and fortnight works through them to write a log. What happened is written when the page is built, and a changed shop's log at each switch. The page gets them from archive, where a test can put another.
-- **The state** is playhead and choice.
+- **The state** is playhead, choice and units, which has the switch for shares.
 - **The views** start at app, with help from scale, lanes, notes and wording.
 
 The ledger and the comparison's tables are Stet's data_table, and the tabs, tooltips, dialog, shortcuts, icons and base look are Stet's too. These parts were left:
