@@ -57,22 +57,32 @@ While any change is on, a **Comparison** tab has what happened beside the change
 
 ### Proved
 
-These hold for any log of events that replays, in any order, and with any changes on. A log panics if an event is from before the fortnight, is out of turn, or has a binder or press that's taken or won't do, which is checked as it runs. The log is believed about how long handwork took.
+The page gets its figures by replaying a log of the shop's events up to the clock. These rules are proved of that replay, for any log that it accepts and with any changes on.
 
-- **A job's handwork, drying and delay add up to its whole stay,** nights included (shop.stet). Time is kept in quarters of an hour, so no hours are rounded.
-- **Nothing from later in the log leaks into a snapshot.** Two logs that agree up to a moment give identical snapshots of it (replay.stet).
-- **Each quarter goes on the right line of the account.** It's drying just when the book is wet, and is put down to the damp once the paste has had its usual time. It's avoidable just when the shop is open and the job is neither wet nor in hand. A dry book is blamed just when the shop is open, the job is ready, every press that it could use is full, and one of them holds a dry book. The other headings have such claims too (waiting.stet). A stay begins at its booking, a quarter adds one to its line and to no other, and an event adds nothing (shop.stet). Each subtotal is made of its own lines (hours.stet).
+- **A job's handwork, drying and delay add up to its whole stay,** from its booking, nights included. Time is kept in quarters of an hour, so no hours are rounded (shop.stet).
+- **Nothing from later in the log leaks into the replay.** Two logs that agree up to a moment give just the same at that moment (replay.stet).
+- **Each quarter goes on the right line of the account,** and on no other. Each subtotal is made of its own lines (waiting.stet, shop.stet, hours.stet).
+  - It's drying just when the book is wet, and is put down to the damp once the paste has had its usual time.
+  - It's avoidable just when the shop is open and the job is neither wet nor in hand.
+  - A dry book is blamed just when the shop is open, the job is ready, every press that it could use is full, and one of them holds a dry book.
 - **A job's hold-ups add up to its avoidable delay,** in all and for each cause (replay.stet).
-- **What a hold-up names was in the way at the moment that it jumps to.** A replay to that moment has the job stuck for that cause, with that same hold-up as its current one (replay.stet). Each book that's named is in a press that the job could use, and is wet, dry or going in, as it's said to be. Each binder who's named could do the work, and has that other book in hand or is free, as is said. Something is always named. No such press is left out of a wait for a press, and no such binder out of a wait for a binder (blame.stet).
-- The late jobs are just those that left after they were due, or are still in the shop after that (shop.stet).
-- Of a late job's hold-ups that began before it was due, none is longer than the one that's picked. None is picked for a job that isn't late (hold_ups.stet, replay.stet).
-- No press holds two books, no binder has two in hand, and no two jobs have one number. No book is in a press that the shop hasn't got, or with a binder who can't do its work there (shop.stet).
-- **No verdict has to be taken back.** A figure is exact just when the job has left both shops, and it's too soon to say just when it has left neither. "At least" has the right side, is measured to the clock, and is less than the final difference (differences.stet). Its wording and its mark are only tested.
-- **A sheet's differences add up to its verdict,** for a job that came into both shops at one moment and has left both (differences.stet).
-- **Shares add up to 100, and each is less than one point from the exact one.** That's every line and subtotal, for a job out of its stay by the clock, and for the shop out of all the stays, once there's any stay (shop.stet). A line with no hours gets no share, and no line's is below 0 or above 100 (shares.stet). Which line gets a spare point is only tested.
-- Fresh paste takes twice as long in damp air. While the air holds, the drying that remains counts down exactly, and when it turns, a fair quarter counts for two damp ones (paste.stet). Finishing a step's handwork starts all the drying that its ticket asks for (job.stet). Each wet book dries by the air of that quarter, and no event dries or moves it. A book in a press stays there until an event takes it out, and one that dries there is dated from that moment (shop.stet).
+- **What a hold-up names was in the way when it began,** and a replay to that moment finds the job in that same hold-up. A wait for a press names every press that would do, with its book and whether that's wet, dry or going in. A wait for a binder names all who could do the work, with what each has in hand, if anything. Something is always named, and nothing else is (replay.stet, blame.stet).
+- **The late jobs are just those that left after they were due, or are still in the shop after that** (shop.stet). How late they are is only tested.
+- **A late job got stuck at its longest hold-up so far,** of those that began before it was due. None is picked for a job that isn't late (hold_ups.stet, replay.stet). This doesn't cover the button **When it got stuck**, which can go to another hold-up (see REVIEWS.md).
+- **No press holds two books, and no binder has two in hand.** No book is in a press that the shop hasn't got, or with a binder who can't do its work. No two jobs have one number (shop.stet).
+- **No verdict has to be taken back,** given the right clock and the right times of leaving. It's exact just when the job has left both shops, and too soon to say just when it has left neither. "At least" is measured to the clock, and the final difference goes the same way and is larger (differences.stet). That it's given the right clock and times is only tested.
+- **A job's two accounts differ by just its verdict,** if it came into both shops at one moment and has left both (differences.stet). The differences that a sheet prints line by line, and its subtotals in that table, are only tested.
+- **Shares add up to 100, and each is less than one point from the exact one.** That's every line and subtotal, for a job and for the shop, once there's any stay. A line with no hours gets no share, and no line's is below 0 or above 100 (shop.stet, shares.stet). Which line gets a spare point is only tested.
+- **Paste takes twice as long in damp air.** While the air holds, the drying that remains counts down exactly. When it turns, a fair quarter counts for two damp ones (paste.stet).
+- **No drying is skipped.** When a step's handwork is finished, all of its drying is still to do. Only time dries a book, by the air of each quarter, and a wet book is never moved. A book stays in its press until it's taken out, and counts as dry from the moment when it dried (job.stet, shop.stet).
 
-The proofs stop at the snapshot, and none says what a view draws or where a click goes. They also take the opening hours, who can do what, which presses a shop has, where one hold-up ends and the next begins, and the other changes of a job's stage as the code gives them.
+All of these proofs leave out the same things, which are only tested:
+
+- **The page itself:** which figure is put where, how it's worded, marked and sorted, and where a click goes.
+- **The logs:** that each follows the orders and the shop's habits, and so that a switch changes the shop as it says. A log is believed about how long handwork took.
+- **The shop's ground rules:** the opening hours, who can do what, which presses a shop has, how a job moves from step to step and when it leaves, and where one hold-up ends and the next begins.
+
+A log is checked on every replay. It's refused, with a panic, if an event is from before the fortnight, is out of turn, or has a binder or press that's taken or won't do. That the page's 16 logs are accepted is only tested.
 
 ### Checked by the compiler
 
