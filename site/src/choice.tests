@@ -1,6 +1,12 @@
 // Where a sheet's buttons go, whatever has been done since its job was chosen.
-import test_tabs { css, open_tab }
-import ./browsing { choose_late, clock, open_at, scrub }
+import random
+import test_tabs { BrowserTab, css, open_tab }
+import ./archive { Archive }
+import ./browsing { choose_late, clock, open_at, scrub, scrub_to }
+import ./calendar { Time, november, time_text }
+import ./changes { Changes }
+import ./replay { Entry }
+import ./samples { sewing, ticket }
 
 with test_tabs
 
@@ -41,4 +47,127 @@ test "the button follows the sheet in another shop too" {
   tab.click("When it got stuck")
   expect clock(tab) == "Tuesday 10 November 15:00"
   expect tab.texts(css(".obstacle li")) == ["Ruth was sewing Council Minutes."]
+}
+
+// Atlas waits two hours for a binder from 08:00, and then for good from 11:00. It's due at 12:00,
+// before the second wait is the longer. Bible does the same an hour later. Cookbook is never late.
+data OvertakenWaits {}
+
+OvertakenWaits is Archive {
+  fn entries(self, changes: Changes) -> List<Entry> {
+    [
+      Entry { at: monday(8), event: :booked(ticket(1, [sewing, sewing], due: monday(12))) },
+      Entry { at: monday(8), event: :booked(ticket(3, [sewing])) },
+      Entry { at: monday(9), event: :booked(ticket(2, [sewing, sewing], due: monday(13))) },
+      Entry { at: monday(10), event: :began(1, :ivy, none) },
+      Entry { at: monday(11), event: :finished(1) },
+      Entry { at: monday(11), event: :began(2, :ivy, none) },
+      Entry { at: monday(12), event: :finished(2) },
+    ]
+  }
+}
+
+fn monday(hours: Int) -> Time { november(2, hours) }
+
+table Book | title: Str {
+  atlas    | "Atlas"
+  bible    | "Bible"
+  cookbook | "Cookbook"
+}
+
+// Worked out by hand from the log above.
+fn got_stuck(book: Book, now: Time) -> Time? {
+  match book {
+    :atlas if now > monday(12) => if now > monday(13) { monday(11) } else { monday(8) }
+    :bible if now > monday(13) => if now > monday(14) { monday(12) } else { monday(9) }
+    else => none
+  }
+}
+
+type Click = choose(Book) | when_stuck | when_chosen | switch | close
+
+// The clicks that drop the buttons are the rarest, so that a sheet lasts a while.
+const clicks: List<Click> = [
+  :choose(:atlas), :choose(:atlas), :choose(:bible), :choose(:bible), :choose(:cookbook),
+  :when_stuck, :when_stuck, :when_stuck, :when_stuck, :when_chosen, :when_chosen, :switch, :close,
+]
+
+data Buttons { last_stuck: Time, chosen_at: Time }
+
+// What the page should show, by README.md's rules.
+data Model { now: Time, book: Book? = none, buttons: Buttons? = none }
+
+fn Model.got_stuck(self) -> Time? { got_stuck(try @book, @now) }
+
+// Makes the click on the page too, if its button should be there.
+fn Model.click(edit self, tab: BrowserTab, click: Click) {
+  match click {
+    :choose(book) => {
+      if tab.count(css(".jobs cite", text: book.title)) == 0 { return }
+      tab.click(css(".jobs cite", text: book.title))
+      if @book != book { @buttons = none }
+      @book = book
+      if @got_stuck() is some(time) { @buttons = Buttons { last_stuck: time, chosen_at: @now } }
+      @now = @buttons?.last_stuck else @now
+    }
+    :when_stuck => if @shown_buttons() is some(buttons) {
+      tab.click("When it got stuck")
+      @now = @got_stuck() else buttons.last_stuck
+      @buttons = Buttons { ..buttons, last_stuck: @now }
+    }
+    :when_chosen => if @shown_buttons() is some(buttons) {
+      tab.click("When you chose it")
+      @now = buttons.chosen_at
+    }
+    :switch => {
+      tab.click("A dehumidifier")
+      @buttons = none
+    }
+    :close => if @book is not none {
+      tab.click("Close the sheet")
+      self = Model { now: @now }
+    }
+  }
+}
+
+fn Model.shown_buttons(self) -> Buttons? {
+  if @book == :bible and @now < monday(9) { none } else { @buttons }
+}
+
+fn Model.expect_on(self, tab: BrowserTab) {
+  expect tab.attribute("Moment", "aria-valuetext") == time_text(@now)
+  expect tab.texts(css(".obstacle strong", showing: "Got stuck"))
+    == if @got_stuck() is some(time) {
+      ["Got stuck {time_text(time)}, waiting for sewing"]
+    } else {
+      []
+    }
+
+  // A button looks pressed just when it would go nowhere.
+  buttons = @shown_buttons()
+  expect tab.count(css(".bookmarks button")) == if buttons is none { 0 } else { 2 }
+  if buttons is some(shown) {
+    expect tab.attribute("When it got stuck", "aria-pressed")
+      == "{@now == (@got_stuck() else shown.last_stuck)}"
+    expect tab.attribute("When you chose it", "aria-pressed") == "{@now == shown.chosen_at}"
+  }
+}
+
+// Opening a page is slow, so these are a few long walks in place of many short ones.
+test "after any clicks, a sheet's buttons go where they should" with Archive = OvertakenWaits {} {
+  set_time_limit(120s)
+  var rng = random.new(each(0..4))
+  tab = open_at(2, 13)
+  tab.click("Timeline")
+  var model = Model { now: monday(13) }
+  for _ in 0..150 {
+    if rng.below(3) > 0 {
+      model.now = monday([8, 10, 13, 14, 15][rng.below(5)])
+      scrub_to(tab, model.now)
+      model.expect_on(tab)
+    }
+
+    model.click(tab, clicks[rng.below(clicks.size)])
+    model.expect_on(tab)
+  }
 }
