@@ -49,6 +49,7 @@ While any change is on, a **Comparison** tab has what happened beside the change
 - **What is a night?** It's drying while the paste is wet. Otherwise it's delay, on a line of its own, and isn't called avoidable.
 - **What if a job lacks both a press and a binder?** The press gets the blame. If any of the presses that would do holds a dry book, that book does, and it's to blame until it's out.
 - **When did a job get stuck?** At the start of its longest hold-up so far, of those that began before it was due. A hold-up is a wait for one step with one cause, and is measured in working hours. If the job was already waiting for another cause, the sheet says since when.
+- **Where does When it got stuck go?** Whenever the sheet says "Got stuck", to that moment. Otherwise it goes where it last went, or where choosing the job did, whichever came last.
 - **What does a sheet count after a jump?** Only the hours up to the clock. **When you chose it** goes back to the fuller split. That button and **When it got stuck** carry no figures.
 - **What if a binder is free while a job waits?** It's still waiting for a binder. The sheet names those who could do the work, whether they're busy or free.
 - **How much drying remains?** As much as if the air stayed as it is, so the forecast changes when the damp comes and goes.
@@ -68,7 +69,7 @@ The page gets its figures by replaying a log of the shop's events up to the cloc
 - **A job's hold-ups add up to its avoidable delay,** in all and for each cause (replay.stet).
 - **What a hold-up names was in the way when it began,** and a replay to that moment finds the job in that same hold-up. A wait for a press names every press that would do, with its book and whether that's wet, dry or going in. A wait for a binder names all who could do the work, with what each has in hand, if anything. Something is always named, and nothing else is (replay.stet, blame.stet).
 - **The late jobs are just those that left after they were due, or are still in the shop after that** (shop.stet). How late they are is only tested.
-- **A late job got stuck at its longest hold-up so far,** of those that began before it was due. None is picked for a job that isn't late (hold_ups.stet, replay.stet). This doesn't cover the button **When it got stuck**, which can go to another hold-up (see REVIEWS.md).
+- **A late job got stuck at its longest hold-up so far,** of those that began before it was due. None is picked for a job that isn't late (hold_ups.stet, replay.stet).
 - **No press holds two books, and no binder has two in hand.** No book is in a press that the shop hasn't got, or with a binder who can't do its work. No two jobs have one number (shop.stet).
 - **No verdict has to be taken back,** given the right clock and the right times of leaving. It's exact just when the job has left both shops, and too soon to say just when it has left neither. "At least" is measured to the clock, and the final difference goes the same way and is larger (differences.stet). That it's given the right clock and times is only tested.
 - **A job's two accounts differ by just its verdict,** if it came into both shops at one moment and has left both (differences.stet). The differences that a sheet prints line by line, and its subtotals in that table, are only tested.
@@ -94,6 +95,7 @@ No view can read a log, the order book or the damp's dates, or replay to another
 - **Nor does a changed page,** which is compared with one whose two logs both stop at the clock. That's done at one moment in every combination, and, with all but the dehumidifier on, just before each of the first ten jobs leaves either fortnight.
 - The page shows the same played forward as scrubbed back, and the figures on it add up, both as it happened and in one changed shop. It shows the same after switching in two different orders.
 - **In all 16 combinations, the log follows the shop's habits.** Each binder's choice at every quarter is worked out again from the rules above, and arrivals, due dates and lengths of work are as ordered. A job that has left both shops has the same handwork and usual drying in both.
+- **Where a sheet's buttons go.** They're compared with a model after generated choices, scrubs, switches and presses, on a small log in which two jobs' longest hold-ups change once they're late.
 - The shop's figures in the comparison, the switches, and what a switch does to an open sheet.
 - **The shares on the page** add up, are within a point of the hours on the page, read the same in the ledger, on a sheet and under a late job, and take nothing from later. That's checked at chosen moments, as it happened and in one changed shop. The dashes, the foot, the ledger's order and what the switch leaves alone are read back too.
 - **A slow second opinion,** which reads the log directly, agrees on every quarter of every job in all 16 combinations. It agrees with the page on the presses and the rack at every quarter, on each job's final account, on when each hold-up begins, what it loses, what it names and how long its job had already waited, and on each late job's jump. The jumps are read back in all 16. The rest is read back as it happened and in one changed shop, where the presses are read from Tue 10.

@@ -4,7 +4,9 @@ import ./calendar { Time }
 import ./craft { JobNumber }
 import ./playhead
 
-pub data Jump { chosen_at: Time, stuck_at: Time }
+// `last_stuck_at` is where choosing the job or "When it got stuck" last went. It's for the moments
+// when the job isn't late, since its sheet then gives no answer.
+pub data Jump { chosen_at: Time, last_stuck_at: Time }
 
 // `way_back` is where "Back to the late jobs" goes. It outlasts the jump's bookmarks.
 pub data Choice { number: JobNumber, jump: Jump? = none, way_back: Time? = none }
@@ -20,14 +22,19 @@ pub fn choose(number: JobNumber) {
     @chosen = Choice { number }
   }
 
-  if @chosen?.jump is some(found) { playhead.go_to(found.stuck_at) }
+  if @chosen?.jump is some(found) { playhead.go_to(found.last_stuck_at) }
   Window.focus("job-sheet")
 }
 
 fn jump_for(number: JobNumber) -> Jump? {
   subject = try playhead.snapshot.shop.find(number)
   worst = try playhead.snapshot.worst_hold_up(subject)
-  Jump { chosen_at: playhead.now, stuck_at: worst.from }
+  Jump { chosen_at: playhead.now, last_stuck_at: worst.from }
+}
+
+pub fn go_to_stuck(time: Time) {
+  if edit @chosen is some(open) and edit open.jump is some(jump) { jump.last_stuck_at = time }
+  playhead.go_to(time)
 }
 
 // A jump belongs to the fortnight that it was made in.

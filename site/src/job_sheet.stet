@@ -1,7 +1,7 @@
 // One job as it stands at this moment: what's in its way, its hours, and its hold-ups so far.
 import icons { Icon }
 import ./calendar { Time, hours_text, time_text }
-import ./choice { Choice, Jump }
+import ./choice { Choice }
 import ./comparison { Figures, VerdictMark }
 import ./differences { Pair }
 import ./hold_ups { HoldUp }
@@ -31,9 +31,12 @@ pub view JobSheet(chosen: Choice, snapshot: Snapshot, actual: Shop?) {
       </button>
     </header>
     if snapshot.shop.find(chosen.number) is some(subject) {
+      worst = snapshot.worst_hold_up(subject)
       <Label subject={subject} now={snapshot.shop.now}/>
-      if chosen.jump is some(jump) { <Bookmarks jump={jump}/> }
-      <Story subject={subject} snapshot={snapshot} actual={actual}/>
+      if chosen.jump is some(jump) {
+        <Bookmarks stuck_at={worst?.from else jump.last_stuck_at} chosen_at={jump.chosen_at}/>
+      }
+      <Story subject={subject} worst={worst} snapshot={snapshot} actual={actual}/>
     } else {
       <p class="muted">"This job hasn’t come in yet."</p>
     }
@@ -52,22 +55,20 @@ view Label(subject: Job, now: Time) {
   </p>
 }
 
-view Bookmarks(jump: Jump) {
+view Bookmarks(stuck_at: Time, chosen_at: Time) {
   <div class="segmented bookmarks" role="group" aria-label="Go to">
-    for (label, time) in [
-      ("When it got stuck", jump.stuck_at),
-      ("When you chose it", jump.chosen_at),
-    ]
-        key label {
-      <button aria-pressed={playhead.now == time} on.click={playhead.go_to(time)}>{label}</button>
-    }
+    <button aria-pressed={playhead.now == stuck_at} on.click={choice.go_to_stuck(stuck_at)}>
+      "When it got stuck"
+    </button>
+    <button aria-pressed={playhead.now == chosen_at} on.click={playhead.go_to(chosen_at)}>
+      "When you chose it"
+    </button>
   </div>
 }
 
-view Story(subject: Job, snapshot: Snapshot, actual: Shop?) {
+view Story(subject: Job, worst: HoldUp?, snapshot: Snapshot, actual: Shop?) {
   now = snapshot.shop.now
   all = snapshot.hold_ups_of(subject)
-  worst = snapshot.worst_hold_up(subject)
 
   if worst is some(hold_up) { <Obstacle lead="Got stuck" hold_up={hold_up} all={all}/> }
   if snapshot.current_hold_up(subject) is some(current) and worst != current {
