@@ -75,6 +75,8 @@ table Book | title: Str {
   cookbook | "Cookbook"
 }
 
+fn is_booked(book: Book, now: Time) -> Bool { book != :bible or now >= monday(9) }
+
 // Worked out by hand from the log above.
 fn got_stuck(book: Book, now: Time) -> Time? {
   match book {
@@ -103,8 +105,8 @@ fn Model.got_stuck(self) -> Time? { got_stuck(try @book, @now) }
 fn Model.click(edit self, tab: BrowserTab, click: Click) {
   match click {
     :choose(book) => {
-      if tab.count(css(".jobs cite", text: book.title)) == 0 { return }
-      tab.click(css(".jobs cite", text: book.title))
+      if not is_booked(book, @now) { return }
+      tab.click(css(".panel button cite", text: book.title))
       if @book != book { @buttons = none }
       @book = book
       if @got_stuck() is some(time) { @buttons = Buttons { last_stuck: time, chosen_at: @now } }
@@ -131,7 +133,7 @@ fn Model.click(edit self, tab: BrowserTab, click: Click) {
 }
 
 fn Model.shown_buttons(self) -> Buttons? {
-  if @book == :bible and @now < monday(9) { none } else { @buttons }
+  if is_booked(try @book, @now) { @buttons } else { none }
 }
 
 fn Model.expect_on(self, tab: BrowserTab) {
@@ -158,7 +160,6 @@ test "after any clicks, a sheet's buttons go where they should" with Archive = O
   set_time_limit(120s)
   var rng = random.new(each(0..4))
   tab = open_at(2, 13)
-  tab.click("Timeline")
   var model = Model { now: monday(13) }
   for _ in 0..150 {
     if rng.below(3) > 0 {
