@@ -52,6 +52,7 @@ While any change is on, a **Comparison** tab has what happened beside the change
 - **Where does When it got stuck go?** Whenever the sheet says "Got stuck", to that moment. Otherwise it goes where it last went, or where choosing the job did, whichever came last.
 - **What does a sheet count after a jump?** Only the hours up to the clock. **When you chose it** goes back to the fuller split. That button and **When it got stuck** carry no figures.
 - **What if a binder is free while a job waits?** It's still waiting for a binder. The sheet names those who could do the work, whether they're busy or free.
+- **What does a tooltip do as the clock moves?** It closes as soon as its bar would say something else, or has gone, and so it does at a switch. Point at the bar again for a fresh one.
 - **How much drying remains?** As much as if the air stayed as it is, so the forecast changes when the damp comes and goes.
 
 ## The rules that it keeps
@@ -96,6 +97,7 @@ No view can read a log, the order book or the damp's dates, or replay to another
 - The page shows the same played forward as scrubbed back, and the figures on it add up, both as it happened and in one changed shop. It shows the same after switching in two different orders.
 - **In all 16 combinations, the log follows the shop's habits.** Each binder's choice at every quarter is worked out again from the rules above, and arrivals, due dates and lengths of work are as ordered. A job that has left both shops has the same handwork and usual drying in both.
 - **Where a sheet's buttons go.** They're compared with a model after generated choices, scrubs, switches and presses, on a small log in which two jobs' longest hold-ups change once they're late.
+- **A tooltip says what its bar does, or closes.** That's checked on the last bar of every lane at one moment, through play, steps, a jump and a switch.
 - The shop's figures in the comparison, the switches, and what a switch does to an open sheet.
 - **The shares on the page** add up, are within a point of the hours on the page, read the same in the ledger, on a sheet and under a late job, and take nothing from later. That's checked at chosen moments, as it happened and in one changed shop. The dashes, the foot, the ledger's order and what the switch leaves alone are read back too.
 - **A slow second opinion,** which reads the log directly, agrees on every quarter of every job in all 16 combinations. It agrees with the page on the presses and the rack at every quarter, on each job's final account, on when each hold-up begins, what it loses, what it names and how long its job had already waited, and on each late job's jump. The jumps are read back in all 16. The rest is read back as it happened and in one changed shop, where the presses are read from Tue 10.
@@ -112,7 +114,7 @@ It's all in site/src.
 - **The rules** are calendar, changes, paste, craft, track, hours, shares, job, waiting, shop, hold_ups, usage, replay and differences. blame and proofs/ are only for their proofs.
 - **The invention** is in invention/. orders has the jobs and the damp spell, and fortnight works through them to write a log. What happened is written when the page is built, and a changed shop's log at each switch. The page gets them from archive, where a test can put another.
 - **The state** is playhead, choice and units, which has the switch for shares.
-- **The views** start at app, with help from scale, lanes, notes and wording.
+- **The views** start at app, with help from scale, lanes, notes, tips and wording.
 
 The ledger and the comparison's tables are Stet's data_table, and the tabs, tooltips, dialog, shortcuts, icons and base look are Stet's too. These parts were left:
 

@@ -1,6 +1,5 @@
 import icons { Icon }
 import widgets/shortcuts
-import widgets/tooltips
 import ./archive { Archive }
 import ./benches { Benches }
 import ./choice
@@ -14,6 +13,7 @@ import ./presses { Presses }
 import ./records { Records }
 import ./replay { Snapshot }
 import ./shop { Shop }
+import ./tips { Tooltips }
 import ./transport { Transport }
 import ./units { SharesSwitch }
 import ./what_if { Switches }
@@ -31,7 +31,7 @@ view Page() {
     <Switches/>
     <Transport snapshot={playhead.snapshot}/>
     <Dashboard snapshot={playhead.snapshot} actual={playhead.actual}/>
-    <tooltips.Tooltips/>
+    <Tooltips/>
   </div>
 }
 

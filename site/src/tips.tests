@@ -105,3 +105,10 @@ test "a slow click on a growing bar still goes to its moment" {
   tab.pointer_up()
   expect clock(tab) == "Friday 13 November 08:00" and tab.is_visible("Play")
 }
+
+test "the keyboard's focus opens a button's tooltip" {
+  tab = open_tab("/")
+  tab.press_in("Moment", "tab")
+  wait(1s)
+  expect tooltip(tab) == "Go to the start"
+}
