@@ -1,4 +1,4 @@
-import test_tabs { css, open_tab, wait }
+import test_tabs { BrowserTab, css, open_blank_tab, open_tab, wait }
 import ./browsing { clock, open_at, scrub }
 
 with test_tabs
@@ -93,4 +93,51 @@ test "the replay doesn't leap ahead after its tab has been hidden" {
 
   // The minute away counts as a quarter of a second.
   expect clock(tab) == "Monday 2 November 09:00"
+}
+
+fn open_phone() -> BrowserTab {
+  tab = open_blank_tab()
+  tab.add_touch_screen()
+  tab.resize(390, 800)
+  tab.visit("/")
+  tab
+}
+
+fn scrolled(tab: BrowserTab) -> F64 { -tab.bounding_box(css("html")).y }
+
+// Puts a finger on the middle of the scrubber, and slides it to each of these offsets in turn.
+fn slide_finger(tab: BrowserTab, path: [(F64, F64)]) {
+  start = tab.bounding_box("Moment")
+  tab.finger_down("Moment", start.width / 2.0, start.height / 2.0)
+  for (right, down) in path {
+    moved_by = tab.bounding_box("Moment").y - start.y
+    tab.finger_move("Moment", start.width / 2.0 + right, start.height / 2.0 + down - moved_by)
+  }
+}
+
+test "a swipe up from the scrubber scrolls the page, and leaves the clock" {
+  tab = open_phone()
+  slide_finger(tab, [(0.0, -100.0)])
+  tab.finger_up()
+  expect scrolled(tab) > 50.0
+  expect clock(tab) == "Friday 13 November 11:00"
+}
+
+test "a swipe up from the scrubber lets play go on" {
+  tab = open_phone()
+  scrub(tab, 3, 9)
+  tab.tap("Play")
+  slide_finger(tab, [(0.0, -100.0)])
+  tab.finger_up()
+  wait(750ms)
+  expect scrolled(tab) > 50.0
+  expect clock(tab) == "Tuesday 3 November 10:00" and tab.is_visible("Pause")
+}
+
+test "a tap on the scrubber goes to its moment, and pauses there" {
+  tab = open_phone()
+  if each(false, true) { tab.tap("Play") }
+  tab.tap("Moment")
+  wait(1s)
+  expect clock(tab) == "Sunday 8 November 00:30" and tab.is_visible("Play")
 }
