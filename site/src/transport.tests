@@ -1,5 +1,6 @@
 import test_tabs { BrowserTab, css, open_blank_tab, open_tab, wait }
 import ./browsing { clock, open_at, scrub }
+import ./calendar { november, time_text }
 
 with test_tabs
 
@@ -140,4 +141,81 @@ test "a tap on the scrubber goes to its moment, and pauses there" {
   tab.tap("Moment")
   wait(1s)
   expect clock(tab) == "Sunday 8 November 00:30" and tab.is_visible("Play")
+}
+
+// The page is partway down, so that it can scroll either way.
+fn open_scrolled_phone(is_playing: Bool) -> BrowserTab {
+  tab = open_phone()
+  scrub(tab, 3, 9)
+  if is_playing { tab.tap("Play") }
+  tab.scroll_by(css(".clock"), 0.0, 400.0)
+  tab
+}
+
+test "no swipe that scrolls moves the clock or the knot, or stops play" {
+  set_time_limit(120s)
+  is_playing = each(false, true)
+  path = each<List<(F64, F64)>>(
+    [(0.0, -24.0)],
+    [(0.0, 100.0)],
+    [(70.0, -80.0)],
+    [(-80.0, -80.0)],
+    [(80.0, 80.0)],
+    [(0.0, -40.0), (150.0, -40.0)],
+  )
+  tab = open_scrolled_phone(is_playing)
+  before = scrolled(tab)
+  slide_finger(tab, path)
+  expect clock(tab) == "Tuesday 3 November 09:00"
+
+  wait(750ms)
+  now = november(3, if is_playing { 10 } else { 9 })
+  expect tab.value("Moment") == "{scale.position(now)}"
+  tab.finger_up()
+  expect scrolled(tab) != before
+  expect tab.attribute("Moment", "aria-valuetext") == time_text(now)
+  expect tab.is_visible(if is_playing { "Pause" } else { "Play" })
+
+  // The scrubber still works afterwards.
+  tab.press_in("Moment", "home")
+  expect clock(tab) == "Monday 2 November 08:00"
+}
+
+test "a drag that sets out sideways follows the finger and pauses, and doesn't scroll" {
+  set_time_limit(120s)
+  path = each<List<(F64, F64)>>([(100.0, 0.0)], [(100.0, -90.0)], [(-40.0, 0.0), (100.0, 200.0)])
+  tab = open_scrolled_phone(each(false, true))
+  before = scrolled(tab)
+  slide_finger(tab, path)
+  wait(750ms)
+  expect clock(tab) == "Wednesday 11 November 13:30" and tab.is_visible("Play")
+  tab.finger_up()
+  expect clock(tab) == "Wednesday 11 November 13:30" and scrolled(tab) == before
+}
+
+test "a finger that wavers is still a tap, and one that's interrupted does nothing" {
+  tab = open_phone()
+  slide_finger(tab, [(6.0, -6.0)])
+  tab.cancel_touch()
+  expect clock(tab) == "Friday 13 November 11:00"
+  slide_finger(tab, [(6.0, -6.0)])
+  tab.finger_up()
+  expect clock(tab) == "Sunday 8 November 00:30"
+}
+
+test "nor does a swipe move the clock from anything else that a tap would" {
+  set_time_limit(120s)
+  (record, target) = each(
+    ("Timeline", ".lane-105 .bars"),
+    ("Timeline", ".late-job:last-child"),
+    ("Day book", ".day-book section:first-child .note:last-child"),
+  )
+  tab = open_phone()
+  tab.tap(record)
+  tab.finger_down(css(target), 20.0, 4.0)
+  tab.finger_move(css(target), 20.0, -96.0)
+  tab.finger_up()
+  expect clock(tab) == "Friday 13 November 11:00"
+  tab.tap(css(target))
+  expect clock(tab) != "Friday 13 November 11:00"
 }
