@@ -12,6 +12,8 @@ It's written in Stet, and has no server. Stet's pages are experimental, and this
 
 The page opens on the last morning, with five jobs late. Press **Replay the fortnight** to watch from the first Monday, or drag the scrubber. P plays and pauses, and the left and right arrows step.
 
+On a touch screen, **a swipe's first 15 pixels decide.** If they go further sideways than up or down, it drags the scrubber. Otherwise it scrolls the page, and leaves the clock and play alone. Either holds until the finger lifts. A finger that goes no further than that is a tap, which moves the clock as it lifts.
+
 Choose a late job to open its sheet. The replay jumps to the moment it got stuck, names what was in the way and splits its hours. Below the presses are a timeline, a ledger to sort and the day book. **How it's counted** explains the headings and lists the keys.
 
 ## Shares of the stay
@@ -98,6 +100,7 @@ No view can read a log, the order book or the damp's dates, or replay to another
 - **In all 16 combinations, the log follows the shop's habits.** Each binder's choice at every quarter is worked out again from the rules above, and arrivals, due dates and lengths of work are as ordered. A job that has left both shops has the same handwork and usual drying in both.
 - **Where a sheet's buttons go.** They're compared with a model after generated choices, scrubs, switches and presses, on a small log in which two jobs' longest hold-ups change once they're late.
 - **A tooltip says what its bar does, or closes.** That's checked on the last bar of every lane at one moment, through play, steps, a jump and a switch.
+- **A swipe scrolls or scrubs, and never both.** Straight, slanting and turning swipes are tried, paused and playing, on Chromium's emulated touch screen and not on a real phone.
 - The shop's figures in the comparison, the switches, and what a switch does to an open sheet.
 - **The shares on the page** add up, are within a point of the hours on the page, read the same in the ledger, on a sheet and under a late job, and take nothing from later. That's checked at chosen moments, as it happened and in one changed shop. The dashes, the foot, the ledger's order and what the switch leaves alone are read back too.
 - **A slow second opinion,** which reads the log directly, agrees on every quarter of every job in all 16 combinations. It agrees with the page on the presses and the rack at every quarter, on each job's final account, on when each hold-up begins, what it loses, what it names and how long its job had already waited, and on each late job's jump. The jumps are read back in all 16. The rest is read back as it happened and in one changed shop, where the presses are read from Tue 10.
@@ -113,7 +116,7 @@ It's all in site/src.
 
 - **The rules** are calendar, changes, paste, craft, track, hours, shares, job, waiting, shop, hold_ups, usage, replay and differences. blame and proofs/ are only for their proofs.
 - **The invention** is in invention/. orders has the jobs and the damp spell, and fortnight works through them to write a log. What happened is written when the page is built, and a changed shop's log at each switch. The page gets them from archive, where a test can put another.
-- **The state** is playhead, choice and units, which has the switch for shares.
+- **The state** is playhead, choice, scrubbing and units, which has the switch for shares.
 - **The views** start at app, with help from scale, lanes, notes, tips and wording.
 
 The ledger and the comparison's tables are Stet's data_table, and the tabs, tooltips, dialog, shortcuts, icons and base look are Stet's too. These parts were left:

@@ -33,6 +33,7 @@
   margin: 0;
   background: none;
   cursor: ew-resize;
+  touch-action: pan-y pinch-zoom;
 }
 
 /* The thumb is wide enough to grab, but is drawn as a thread with a knot. */

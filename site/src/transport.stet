@@ -5,6 +5,7 @@ import ./playhead { Speed }
 import ./replay { Snapshot }
 import ./ruler
 import ./scale
+import ./scrubbing
 import ./shop { Shop }
 import ./usage { Usage }
 import ./what_if { Notice }
@@ -36,18 +37,24 @@ view ShopClock(bindery: Shop) {
 view Scrubber(snapshot: Snapshot) {
   now = snapshot.shop.now
 
-  <div class="scrubber">
+  // Moves are heard here, since on the slider Stet would capture the mouse from the browser's drag.
+  <div class="scrubber" on.pointermove={scrubbing.move(event)}>
     <ruler.Days/>
     <Trouble used={snapshot.usage}/>
     <input
+      id="moment"
       type="range"
       aria-label="Moment"
       aria-valuetext={calendar.time_text(now)}
       min="0"
       max={scale.width}
       value={scale.position(now)}
-      on.pointerdown={playhead.go_to(playhead.now)}
-      on.input={playhead.go_to(scale.time_at(value))}
+      on.pointerdown={scrubbing.press(event)}
+      on.input={scrubbing.slide_to(scale.time_at(value))}
+      on.pointerup={scrubbing.lift(event)}
+      on.pointercancel={scrubbing.leave_to_scroll()}
+      on.touchend={scrubbing.forget_finger()}
+      on.touchcancel={scrubbing.forget_finger()}
       // By day, one of the slider's own notches is less than a quarter.
       on.keydown.up.prevent={playhead.step(1)}
       on.keydown.down.prevent={playhead.step(-1)}

@@ -219,3 +219,11 @@ test "nor does a swipe move the clock from anything else that a tap would" {
   tab.tap(css(target))
   expect clock(tab) != "Friday 13 November 11:00"
 }
+
+test "the knot keeps up with play under a finger that hasn't moved yet" {
+  tab = open_scrolled_phone(true)
+  slide_finger(tab, [])
+  wait(750ms)
+  expect clock(tab) == "Tuesday 3 November 10:00"
+  expect tab.value("Moment") == "{scale.position(november(3, 10))}"
+}
