@@ -49,6 +49,32 @@ test "the button follows the sheet in another shop too" {
   expect tab.texts(css(".obstacle li")) == ["Ruth was sewing Council Minutes."]
 }
 
+fn choose_in_timeline(tab: BrowserTab, title: Str) { tab.click(css(".jobs cite", text: title)) }
+
+test "a look at the job in the way keeps the way back" {
+  tab = open_tab("/")
+  choose_late(tab, "Choir Hymnals")
+  choose_in_timeline(tab, "Wedding Album")
+  expect clock(tab) == "Monday 9 November 15:45" and tab.count(css(".bookmarks")) == 0
+  tab.click("Back to the late jobs")
+  expect clock(tab) == "Friday 13 November 11:00" and tab.count(css(".late-job")) == 5
+  choose_in_timeline(tab, "Tide Poems")
+  expect tab.texts(css(".label h3")) == ["Tide Poems"]
+    and not tab.is_visible("Back to the late jobs")
+}
+
+test "a second late job has its own buttons, and the first one's way back" {
+  tab = open_tab("/")
+  choose_late(tab, "Choir Hymnals")
+  scrub(tab, 12, 10)
+  choose_in_timeline(tab, "County Atlas")
+  expect clock(tab) == "Monday 9 November 08:00"
+  tab.click("When you chose it")
+  expect clock(tab) == "Thursday 12 November 10:00"
+  tab.click("Back to the late jobs")
+  expect clock(tab) == "Friday 13 November 11:00"
+}
+
 // Atlas waits two hours for a binder from 08:00, and then for good from 11:00. It's due at 12:00,
 // before the second wait is the longer. Bible does the same an hour later. Cookbook is never late.
 data OvertakenWaits {}
