@@ -112,18 +112,19 @@ fn got_stuck(book: Book, now: Time) -> Time? {
   }
 }
 
-type Click = choose(Book) | when_stuck | when_chosen | switch | close
+type Click = choose(Book) | when_stuck | when_chosen | go_back | switch | close
 
 // The clicks that drop the buttons are the rarest, so that a sheet lasts a while.
 const clicks: List<Click> = [
   :choose(:atlas), :choose(:atlas), :choose(:bible), :choose(:bible), :choose(:cookbook),
-  :when_stuck, :when_stuck, :when_stuck, :when_stuck, :when_chosen, :when_chosen, :switch, :close,
+  :when_stuck, :when_stuck, :when_stuck, :when_stuck, :when_chosen, :when_chosen, :go_back, :switch,
+  :close,
 ]
 
 data Buttons { last_stuck: Time, chosen_at: Time }
 
 // What the page should show, by README.md's rules.
-data Model { now: Time, book: Book? = none, buttons: Buttons? = none }
+data Model { now: Time, book: Book? = none, buttons: Buttons? = none, way_back: Time? = none }
 
 fn Model.got_stuck(self) -> Time? { got_stuck(try @book, @now) }
 
@@ -135,7 +136,11 @@ fn Model.click(edit self, tab: BrowserTab, click: Click) {
       tab.click(css(".panel button cite", text: book.title))
       if @book != book { @buttons = none }
       @book = book
-      if @got_stuck() is some(time) { @buttons = Buttons { last_stuck: time, chosen_at: @now } }
+      if @got_stuck() is some(time) {
+        @buttons = Buttons { last_stuck: time, chosen_at: @now }
+        if @way_back is none { @way_back = @now }
+      }
+
       @now = @buttons?.last_stuck else @now
     }
     :when_stuck => if @shown_buttons() is some(buttons) {
@@ -146,6 +151,10 @@ fn Model.click(edit self, tab: BrowserTab, click: Click) {
     :when_chosen => if @shown_buttons() is some(buttons) {
       tab.click("When you chose it")
       @now = buttons.chosen_at
+    }
+    :go_back => if @way_back is some(time) {
+      tab.click("Back to the late jobs")
+      self = Model { now: time }
     }
     :switch => {
       tab.click("A dehumidifier")
@@ -170,6 +179,8 @@ fn Model.expect_on(self, tab: BrowserTab) {
     } else {
       []
     }
+
+  expect tab.is_visible("Back to the late jobs") == (@way_back is not none)
 
   // A button looks pressed just when it would go nowhere.
   buttons = @shown_buttons()
