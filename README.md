@@ -36,7 +36,7 @@ Four switches replay the same orders in a changed shop, in any combination. The 
 
 A changed shop may close with a book half in a press. It holds the press overnight, and its card and lane say that it was left until opening.
 
-Changes apply from the first morning, whenever they're switched. The whole page then shows that fortnight, and the bar at the top says that it isn't what happened. Switching neither moves the clock nor starts or stops play. An open sheet stays on its job, but drops **When it got stuck** and **When you chose it**. **Back to the late jobs** stays, and goes back to the moment when the job was chosen, in whichever fortnight is on show.
+Changes apply from the first morning, whenever they're switched. The whole page then shows that fortnight, and the bar at the top says that it isn't what happened. Switching neither moves the clock nor starts or stops play. An open sheet stays on its job, but drops **When it got stuck** and **When you chose it**. **Back to the late jobs** stays, and goes back to its moment in whichever fortnight is on show.
 
 While any change is on, a **Comparison** tab has what happened beside the changed shop, both up to the clock. It opens by itself, unless another tab has been picked.
 
@@ -53,6 +53,7 @@ While any change is on, a **Comparison** tab has what happened beside the change
 - **When did a job get stuck?** At the start of its longest hold-up so far, of those that began before it was due. A hold-up is a wait for one step with one cause, and is measured in working hours. If the job was already waiting for another cause, the sheet says since when.
 - **Where does When it got stuck go?** Whenever the sheet says "Got stuck", to that moment. Otherwise it goes where it last went, or where choosing the job did, whichever came last.
 - **What does a sheet count after a jump?** Only the hours up to the clock. **When you chose it** goes back to the fuller split. That button and **When it got stuck** carry no figures.
+- **How long does Back to the late jobs last?** From when a late job is chosen until it's pressed or the sheet is closed, whichever jobs are chosen meanwhile, late or not. It keeps the moment when that first job was chosen. The other two buttons belong to the job on show.
 - **What if a binder is free while a job waits?** It's still waiting for a binder. The sheet names those who could do the work, whether they're busy or free.
 - **What does a tooltip do as the clock moves?** It closes as soon as its bar would say something else, or has gone, and so it does at a switch. Point at the bar again for a fresh one.
 - **How much drying remains?** As much as if the air stayed as it is, so the forecast changes when the damp comes and goes.

@@ -8,18 +8,19 @@ import ./playhead
 // when the job isn't late, since its sheet then gives no answer.
 pub data Jump { chosen_at: Time, last_stuck_at: Time }
 
-// `way_back` is where "Back to the late jobs" goes. It outlasts the jump's bookmarks.
-pub data Choice { number: JobNumber, jump: Jump? = none, way_back: Time? = none }
+// `way_back` is where "Back to the late jobs" goes. The first jump sets it, and it lasts as long as
+// the sheet is open, whichever job is on it.
+pub data Choice { number: JobNumber, jump: Jump? = none, way_back: Time? }
 
 pub var chosen: Choice? = none
 
 // Choosing a late job also jumps to the moment when it got stuck.
 pub fn choose(number: JobNumber) {
-  // Choosing it a second time mustn't lose the way back.
+  way_back = @chosen?.way_back
   if jump_for(number) is some(jump) {
-    @chosen = Choice { number, jump, way_back: jump.chosen_at }
+    @chosen = Choice { number, jump, way_back: way_back else jump.chosen_at }
   } else if @chosen?.number != number {
-    @chosen = Choice { number }
+    @chosen = Choice { number, way_back }
   }
 
   if @chosen?.jump is some(found) { playhead.go_to(found.last_stuck_at) }
