@@ -1,0 +1,137 @@
+#!/usr/bin/env node
+// With the system's forced colours on, every mark shows. It's judged by the pixels on the screen.
+import { withPage } from "./chromium.mjs";
+
+const headings = ["handwork", "drying", "damp", "dry_book", "full_press", "no_binder", "shut"];
+
+// The marks of a fresh page, and the fewest of each that there should be.
+const named = {
+  ".bar": 300,
+  ".key .keyed::before": 7,
+  ".now": 1,
+  ".scrubber input": 1,
+  ".skyline": 50,
+  ".damp-spell": 1,
+  ".gauge div": 3,
+  ".late-job .split-bar": 5,
+  ".shop-hours .split-bar": 1,
+};
+
+// These run in the page.
+
+function hide(selector) {
+  const sheet = new CSSStyleSheet();
+  if (selector) sheet.replaceSync(`${selector} { visibility: hidden !important }`);
+  document.adoptedStyleSheets = [sheet];
+}
+
+async function keepPicture(name, png) {
+  const bytes = Uint8Array.from(atob(png), letter => letter.charCodeAt(0));
+  const picture = await createImageBitmap(new Blob([bytes]));
+  const pen = new OffscreenCanvas(picture.width, picture.height).getContext("2d");
+  pen.drawImage(picture, 0, 0);
+  (window.pictures ??= {})[name] = pen;
+}
+
+// For each match, how many pixels differ by at least this contrast ratio when it's hidden.
+function pixelsOf(selector, ratio) {
+  const linear = value => value <= 10 ? value / 3294.6 : ((value / 255 + 0.055) / 1.055) ** 2.4;
+  const light = (data, at) =>
+    0.05 + 0.2126 * linear(data[at]) + 0.7152 * linear(data[at + 1]) + 0.0722 * linear(data[at + 2]);
+
+  return [...document.querySelectorAll(selector.replace("::before", ""))].map(element => {
+    const box = element.getBoundingClientRect();
+    const area = [Math.round(box.x), Math.round(box.y), Math.ceil(box.width), Math.ceil(box.height)];
+    const [shown, hidden] = [pictures.shown, pictures.hidden].map(pen => pen.getImageData(...area).data);
+    let count = 0;
+    for (let at = 0; at < shown.length; at += 4) {
+      const [one, other] = [light(shown, at), light(hidden, at)];
+      if (Math.max(one / other, other / one) >= ratio) count += 1;
+    }
+    return count;
+  });
+}
+
+// The mean colour along the middle of each match that's wide enough to judge. A key's mark is a
+// square at the start of its words.
+function coloursOf(selector) {
+  return [...document.querySelectorAll(selector)].flatMap(element => {
+    const box = element.getBoundingClientRect();
+    const width = element.matches(".keyed") ? 9 : box.width;
+    if (width < 9) return [];
+    const row = pictures.shown.getImageData(box.x + 2, box.y + box.height / 2, width - 3, 1).data;
+    const mean = channel =>
+      row.reduce((sum, value, at) => at % 4 === channel ? sum + value : sum, 0) / (row.length / 4);
+    return [[0, 1, 2].map(mean)];
+  });
+}
+
+await withPage(1280, 1500, async ({ send, run }) => {
+  function expect(holds, complaint) {
+    if (holds) return;
+    console.log(complaint);
+    process.exitCode = 1;
+  }
+
+  async function setLook(scheme, forced) {
+    await send("Emulation.setEmulatedMedia", {
+      features: [
+        { name: "prefers-color-scheme", value: scheme },
+        { name: "forced-colors", value: forced },
+        { name: "prefers-reduced-motion", value: "reduce" },
+      ],
+    });
+  }
+
+  async function takePicture(name, without) {
+    await run(hide, without);
+    const { data } = await send("Page.captureScreenshot", { optimizeForSpeed: true });
+    await run(keepPicture, name, data);
+  }
+
+  async function measure(marks, ratio) {
+    await takePicture("shown");
+    const counts = {};
+    for (const mark of marks) {
+      await takePicture("hidden", mark);
+      counts[mark] = await run(pixelsOf, mark, ratio);
+    }
+    return counts;
+  }
+
+  // A mark shows if it stands out by 3 to 1 over a quarter of what it paints in the ordinary look.
+  // That leaves room for stripes and outlines.
+  async function expectToShow(marks) {
+    await setLook("light", "none");
+    const ordinary = await measure(Object.keys(marks), 1.1);
+    for (const scheme of ["light", "dark"]) {
+      await setLook(scheme, "active");
+      const forced = await measure(Object.keys(marks), 3);
+      for (const [mark, fewest] of Object.entries(marks)) {
+        const drawn = ordinary[mark].filter(count => count > 0).length;
+        const lost = forced[mark].filter((count, i) => count < ordinary[mark][i] / 4).length;
+        expect(drawn >= fewest, `the ordinary look has only ${drawn} of ${mark}`);
+        expect(lost === 0, `${scheme}: ${lost} of ${drawn} ${mark} don't show`);
+      }
+    }
+  }
+
+  async function expectHeadingsApart(scheme) {
+    await setLook(scheme, "active");
+    await takePicture("shown", ".now, .due");
+    const distance = (one, other) => Math.hypot(...one.map((value, i) => value - other[i]));
+    const key = await run(coloursOf, ".key .keyed");
+    for (const heading of headings) {
+      const bars = await run(coloursOf, `:is(.bar, .split-bar span).is-${heading}`);
+      const alike = bars.map(bar => headings.filter((_, i) => distance(bar, key[i]) < 50).join());
+      expect(
+        bars.length > 0 && alike.every(names => names === heading),
+        `${scheme}: the bars of ${heading} look like the key's ${[...new Set(alike)].join(" or ")}`,
+      );
+    }
+  }
+
+  await expectToShow(named);
+  await expectHeadingsApart("light");
+  await expectHeadingsApart("dark");
+});
