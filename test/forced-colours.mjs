@@ -19,6 +19,28 @@ const named = {
 
 // These run in the page.
 
+// Forced colours take away backgrounds. So this gives a selector for each kind of thing that has
+// a background and no words, whether or not anyone thought to name it above.
+function findMarks() {
+  const isPainted = style =>
+    style.backgroundImage !== "none" || style.backgroundColor !== "rgba(0, 0, 0, 0)";
+  const kindOf = element => {
+    const classes = [...element.classList].filter(name => !name.startsWith("is-"));
+    return classes.length ? `.${classes.join(".")}` : `${kindOf(element.parentElement)} > ${element.localName}`;
+  };
+
+  const kinds = new Set();
+  for (const element of document.querySelectorAll(".page :not(input, button)")) {
+    if (!element.textContent && isPainted(getComputedStyle(element))) kinds.add(kindOf(element));
+    if (isPainted(getComputedStyle(element, "::before"))) kinds.add(`${kindOf(element)}::before`);
+  }
+  return [...kinds];
+}
+
+function click(words) {
+  [...document.querySelectorAll("button, label, button cite")].find(each => each.textContent === words).click();
+}
+
 function hide(selector) {
   const sheet = new CSSStyleSheet();
   if (selector) sheet.replaceSync(`${selector} { visibility: hidden !important }`);
@@ -41,6 +63,7 @@ function pixelsOf(selector, ratio) {
 
   return [...document.querySelectorAll(selector.replace("::before", ""))].map(element => {
     const box = element.getBoundingClientRect();
+    if (box.width === 0) return 0;
     const area = [Math.round(box.x), Math.round(box.y), Math.ceil(box.width), Math.ceil(box.height)];
     const [shown, hidden] = [pictures.shown, pictures.hidden].map(pen => pen.getImageData(...area).data);
     let count = 0;
@@ -65,6 +88,16 @@ function coloursOf(selector) {
     return [[0, 1, 2].map(mean)];
   });
 }
+
+// On each ruler, the colours on either side of the first closing time.
+function dayAndNight() {
+  return [...document.querySelectorAll(".day:first-child")].map(day => {
+    const { right, y } = day.getBoundingClientRect();
+    return [-3, 3].map(by => [...pictures.shown.getImageData(right + by, y + 1, 1, 1).data]);
+  });
+}
+
+const distance = (one, other) => Math.hypot(...one.map((value, i) => value - other[i]));
 
 await withPage(1280, 1500, async ({ send, run }) => {
   function expect(holds, complaint) {
@@ -119,7 +152,6 @@ await withPage(1280, 1500, async ({ send, run }) => {
   async function expectHeadingsApart(scheme) {
     await setLook(scheme, "active");
     await takePicture("shown", ".now, .due");
-    const distance = (one, other) => Math.hypot(...one.map((value, i) => value - other[i]));
     const key = await run(coloursOf, ".key .keyed");
     for (const heading of headings) {
       const bars = await run(coloursOf, `:is(.bar, .split-bar span).is-${heading}`);
@@ -132,6 +164,23 @@ await withPage(1280, 1500, async ({ send, run }) => {
   }
 
   await expectToShow(named);
-  await expectHeadingsApart("light");
-  await expectHeadingsApart("dark");
+  for (const scheme of ["light", "dark"]) {
+    await expectHeadingsApart(scheme);
+    const rulers = await run(dayAndNight);
+    expect(rulers.every(pair => distance(...pair) > 50), `${scheme}: the nights look like the days`);
+  }
+
+  // Each set of clicks goes on from the last, to bring up more of the page.
+  for (const clicks of [
+    [],
+    ["Tomas mends and letters", "County Atlas", "When you chose it"],
+    ["A second nipping press", "Ledger"],
+    ["Day book"],
+  ]) {
+    for (const words of clicks) await run(click, words);
+    await setLook("light", "none");
+    const found = await run(findMarks);
+    expect(found.length >= 4, `only ${found} were found after ${clicks}`);
+    await expectToShow(Object.fromEntries(found.map(mark => [mark, 1])));
+  }
 });
