@@ -3,7 +3,7 @@
 A dashboard that replays two invented weeks in a three-person hand bindery. It separates the drying that paste requires from the time that's lost waiting for a press or a binder.
 
     stet run --watch    # serves it at http://127.0.0.1:8080, with Node 22.15 or later
-    stet prove && stet test
+    stet prove && stet test --scripts
     stet release        # writes the site to site/dist
 
 It's written in Stet, and has no server. Stet's pages are experimental, and this one has been tried only in Chromium.
@@ -15,6 +15,8 @@ The page opens on the last morning, with five jobs late. Press **Replay the fort
 On a touch screen, **a swipe's first 15 pixels decide.** If they go further sideways than up or down, it drags the scrubber. Otherwise it scrolls the page, and leaves the clock and play alone. Either holds until the finger lifts. A finger that goes no further than that is a tap, which moves the clock as it lifts.
 
 Choose a late job to open its sheet. The replay jumps to the moment it got stuck, names what was in the way and splits its hours. Below the presses are a timeline, a ledger to sort and the day book. **How it's counted** explains the headings and lists the keys.
+
+With the system's forced colours on, light or dark, the bars, gauges, keys and the scrubber's marks are still drawn. The seven headings then have stronger fills of the page's own, since the system has too few colours to tell them apart.
 
 ## Shares of the stay
 
@@ -102,6 +104,7 @@ No view can read a log, the order book or the damp's dates, or replay to another
 - **Where a sheet's buttons go.** They're compared with a model after generated choices, scrubs, switches and presses, on a small log in which two jobs' longest hold-ups change once they're late.
 - **A tooltip says what its bar does, or closes.** That's checked on the last bar of every lane at one moment, through play, steps, a jump and a switch.
 - **A swipe scrolls or scrubs, and never both.** Straight, slanting and turning swipes are tried, paused and playing, on Chromium's emulated touch screen and not on a real phone.
+- **Every mark shows under forced colours,** light and dark, and each heading's bars match its own mark in the key and no other. test/forced-colours.mjs reads the pixels, in Chromium's emulation of that mode and not on Windows.
 - The shop's figures in the comparison, the switches, and what a switch does to an open sheet.
 - **The shares on the page** add up, are within a point of the hours on the page, read the same in the ledger, on a sheet and under a late job, and take nothing from later. That's checked at chosen moments, as it happened and in one changed shop. The dashes, the foot, the ledger's order and what the switch leaves alone are read back too.
 - **A slow second opinion,** which reads the log directly, agrees on every quarter of every job in all 16 combinations. It agrees with the page on the presses and the rack at every quarter, on each job's final account, on when each hold-up begins, what it loses, what it names and how long its job had already waited, and on each late job's jump. The jumps are read back in all 16. The rest is read back as it happened and in one changed shop, where the presses are read from Tue 10.
@@ -113,7 +116,7 @@ No view can read a log, the order book or the damp's dates, or replay to another
 
 ## The code
 
-It's all in site/src.
+It's all in site/src, but for one test in test/ that drives Chromium itself.
 
 - **The rules** are calendar, changes, paste, craft, track, hours, shares, job, waiting, shop, hold_ups, usage, replay and differences. blame and proofs/ are only for their proofs.
 - **The invention** is in invention/. orders has the jobs and the damp spell, and fortnight works through them to write a log. What happened is written when the page is built, and a changed shop's log at each switch. The page gets them from archive, where a test can put another.

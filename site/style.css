@@ -33,6 +33,23 @@
 }
 :root:has(.notice p) { --notice: 1.5rem; }
 
+/* Forced colours take away every background. So a mark that's drawn by one sets
+   `forced-color-adjust: none`, and gets the system's paper and ink and these stronger fills. */
+@media (forced-colors: active) {
+  :root {
+    --sheet: Canvas;
+    --night: color-mix(in srgb, CanvasText 16%, Canvas);
+    --ink: CanvasText;
+
+    --handwork: light-dark(#10206b, #8fb0ff);
+    --drying: light-dark(#00796b, #2fd0a0);
+    --dry-book: light-dark(#b00000, #ff5040);
+    --full-press: light-dark(#e0409a, #ffa6dc);
+    --no-binder: light-dark(#b07c00, #ffd633);
+    --shut: light-dark(#666, #9a9a9a);
+  }
+}
+
 body { font-variant-numeric: lining-nums tabular-nums; }
 
 .page { max-width: 96rem; margin-inline: auto; padding: 0 clamp(1rem, 2.2vw, 2rem); }
@@ -95,6 +112,7 @@ cite { font: italic 1.12em/1.2 var(--font-heading); }
   height: 0.75em;
   margin-right: 0.45em;
   background: var(--fill);
+  forced-color-adjust: none;
 }
 
 .late { color: var(--late-text); }

@@ -41,9 +41,17 @@ function click(words) {
   [...document.querySelectorAll("button, label, button cite")].find(each => each.textContent === words).click();
 }
 
-function hide(selector) {
+async function untilTooltips(count) {
+  while (document.querySelectorAll("[role=tooltip]").length !== count) {
+    await new Promise(requestAnimationFrame);
+  }
+}
+
+// Colours fade when the look changes, which would set two pictures apart. So nothing may move.
+function holdStill(without) {
   const sheet = new CSSStyleSheet();
-  if (selector) sheet.replaceSync(`${selector} { visibility: hidden !important }`);
+  sheet.insertRule("*, ::before, ::after { transition: none !important; animation: none !important }");
+  if (without) sheet.insertRule(`${without} { visibility: hidden !important }`);
   document.adoptedStyleSheets = [sheet];
 }
 
@@ -75,16 +83,17 @@ function pixelsOf(selector, ratio) {
   });
 }
 
-// The mean colour along the middle of each match that's wide enough to judge. A key's mark is a
-// square at the start of its words.
+// The mean colour inside each match that's wide enough to judge. A key's mark is a square at the
+// start of its words.
 function coloursOf(selector) {
   return [...document.querySelectorAll(selector)].flatMap(element => {
     const box = element.getBoundingClientRect();
-    const width = element.matches(".keyed") ? 9 : box.width;
+    const [width, height] = element.matches(".keyed") ? [9, 7] : [box.width, box.height];
     if (width < 9) return [];
-    const row = pictures.shown.getImageData(box.x + 2, box.y + box.height / 2, width - 3, 1).data;
+    const top = Math.round(box.y + (box.height - height) / 2);
+    const { data } = pictures.shown.getImageData(box.x + 2, top + 1, width - 3, height - 2);
     const mean = channel =>
-      row.reduce((sum, value, at) => at % 4 === channel ? sum + value : sum, 0) / (row.length / 4);
+      data.reduce((sum, value, at) => at % 4 === channel ? sum + value : sum, 0) / (data.length / 4);
     return [[0, 1, 2].map(mean)];
   });
 }
@@ -95,6 +104,14 @@ function dayAndNight() {
     const { right, y } = day.getBoundingClientRect();
     return [-3, 3].map(by => [...pictures.shown.getImageData(right + by, y + 1, 1, 1).data]);
   });
+}
+
+// From the darkest to the lightest pixel along the line of its words, out of 255.
+function rangeInTooltip() {
+  const { x, y, width, height } = document.querySelector("[role=tooltip]").getBoundingClientRect();
+  const { data } = pictures.shown.getImageData(x + 8, y + height / 2, width - 16, 1);
+  const greens = data.filter((_, at) => at % 4 === 1);
+  return Math.max(...greens) - Math.min(...greens);
 }
 
 const distance = (one, other) => Math.hypot(...one.map((value, i) => value - other[i]));
@@ -111,13 +128,12 @@ await withPage(1280, 1500, async ({ send, run }) => {
       features: [
         { name: "prefers-color-scheme", value: scheme },
         { name: "forced-colors", value: forced },
-        { name: "prefers-reduced-motion", value: "reduce" },
       ],
     });
   }
 
   async function takePicture(name, without) {
-    await run(hide, without);
+    await run(holdStill, without);
     const { data } = await send("Page.captureScreenshot", { optimizeForSpeed: true });
     await run(keepPicture, name, data);
   }
@@ -163,11 +179,24 @@ await withPage(1280, 1500, async ({ send, run }) => {
     }
   }
 
+  async function expectTooltipToShow(scheme) {
+    await setLook(scheme, "active");
+    const { x, y } = await run(() => document.querySelector(".bar").getBoundingClientRect().toJSON());
+    await send("Input.dispatchMouseEvent", { type: "mouseMoved", x: x + 2, y: y + 2 });
+    await run(untilTooltips, 1);
+    await takePicture("shown");
+    expect(await run(rangeInTooltip) > 150, `${scheme}: a tooltip can't be read`);
+    await send("Input.dispatchMouseEvent", { type: "mouseMoved", x: 0, y: 0 });
+    await run(untilTooltips, 0);
+  }
+
+  await run(holdStill);
   await expectToShow(named);
   for (const scheme of ["light", "dark"]) {
     await expectHeadingsApart(scheme);
     const rulers = await run(dayAndNight);
     expect(rulers.every(pair => distance(...pair) > 50), `${scheme}: the nights look like the days`);
+    await expectTooltipToShow(scheme);
   }
 
   // Each set of clicks goes on from the last, to bring up more of the page.

@@ -11,9 +11,14 @@ strong { font-size: 0.875rem; }
 .contents { font-size: 1.05rem; }
 .dry .queue { color: var(--late-text); font-weight: 700; }
 
-.gauge { height: 0.4rem; margin-block: 0.35rem; background: var(--shut); }
+.gauge { height: 0.4rem; margin-block: 0.35rem; background: var(--shut); forced-color-adjust: none; }
 .gauge div { height: 100%; background: var(--drying); }
 .dry .gauge div { background: var(--dry-book); }
+
+/* The stronger grey would be too like the fill. */
+@media (forced-colors: active) {
+  .gauge { border: 1px solid var(--ink); background: none; }
+}
 
 /* Four presses stand two by two, since a row of them leaves no room for their words. */
 @media (width >= 44rem) {

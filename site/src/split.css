@@ -1,5 +1,5 @@
 .split-bar { display: flex; height: var(--bar-height, 1rem); }
-.split-bar span { background: var(--fill); }
+.split-bar span { background: var(--fill); forced-color-adjust: none; }
 
 .account { --line: 1.2rem; margin: 0.4rem 0 0; }
 .account div { display: flex; align-items: baseline; }

@@ -1,6 +1,6 @@
 .timeline { --lane: 1.3125rem; position: relative; border-bottom: 1px solid var(--rule); }
 .paper { position: absolute; inset: 0 0 0 var(--gutter); pointer-events: none; }
-.now { position: absolute; inset-block: 0; width: 2px; margin-left: -1px; background: var(--ink); }
+.now { position: absolute; inset-block: 0; width: 2px; margin-left: -1px; background: var(--ink); forced-color-adjust: none; }
 
 h3 { margin: 0; color: var(--muted-foreground); font: 400 0.75rem/1.5rem var(--font-sans); }
 

@@ -23,6 +23,10 @@
 .damp-spell { background: var(--damp-text); color: var(--sheet); }
 .skyline-label { position: absolute; color: var(--muted-foreground); }
 
+@media (forced-colors: active) {
+  .skyline { background: color-mix(in srgb, var(--ink) 55%, var(--sheet)); }
+}
+
 .scrubber input {
   appearance: none;
   position: absolute;
@@ -53,8 +57,9 @@
   border-radius: 0;
   background: var(--thumb);
   box-shadow: none;
+  forced-color-adjust: none;
 }
-.scrubber input::-moz-range-thumb { width: 16px; height: 100%; border: 0; border-radius: 0; background: var(--thumb); }
+.scrubber input::-moz-range-thumb { width: 16px; height: 100%; border: 0; border-radius: 0; background: var(--thumb); forced-color-adjust: none; }
 
 .controls { display: flex; gap: 0.25rem; align-items: center; padding-left: var(--column-gap); }
 .controls select { width: auto; margin-left: auto; }

@@ -12,6 +12,7 @@ button { margin-left: auto; }
   overflow: hidden;
   background: var(--ink);
   color: var(--background);
+  forced-color-adjust: none;
   line-height: var(--notice);
   text-overflow: ellipsis;
   white-space: nowrap;
