@@ -23,7 +23,7 @@ With the system's forced colours on, light or dark, the bars, gauges, keys and t
 The switch **Shares of the stay,** above the late jobs or a job's sheet, is off when the page opens. While it's on, these show each figure as a share of the stay so far, in place of its hours: the account on a job's sheet, the shop's account (out of all jobs' stays), the line under each late job, and the ledger's Handwork, Drying, Avoidable delay and Shop shut columns, which then sort by the shares shown. All else stays in hours.
 
 - **A share is a whole number,** such as "22%". It's less than one point from the exact one, and reads the same wherever it's shown.
-- **Shares add up as the hours do,** to each subtotal and to 100%. So a share isn't always the nearest whole number. The 100 points are split among handwork, drying and delay, and then each subtotal's points among its own lines. Each is rounded down, and the points left over go to those that lost most by it, or in a tie to the one listed first. Three equal thirds read 34%, 33% and 33%.
+- **Shares add up as the hours do,** to each subtotal and to 100%. So a share isn't always the nearest whole number. The 100 points are split among handwork, drying and delay, and then each subtotal's points among its own lines. Each is rounded down, and the points left over go to those that lost most by it, or in a tie to the one listed first. Three equal thirds read 34%, 33% and 33%. Each job is rounded by itself, so rounding may put two jobs' close shares out of order.
 - **The stay keeps its hours.** An account's foot reads "100% of 98 h". Where the stay is still nothing, each share is "–" and sorts as 0%, and the foot is "0 h".
 - **It isn't a change to the shop.** It brings up no notice, and **As it happened** leaves it alone. It doesn't move the clock, start or stop play, or drop a sheet's buttons.
 
@@ -52,12 +52,13 @@ While any change is on, a **Comparison** tab has what happened beside the change
 
 - **What is a night?** It's drying while the paste is wet. Otherwise it's delay, on a line of its own, and isn't called avoidable.
 - **What if a job lacks both a press and a binder?** The press gets the blame. If any of the presses that would do holds a dry book, that book does, and it's to blame until it's out.
-- **When did a job get stuck?** At the start of its longest hold-up so far, of those that began before it was due. A hold-up is a wait for one step with one cause, and is measured in working hours. If the job was already waiting for another cause, the sheet says since when.
+- **When did a job get stuck?** At the start of its longest hold-up so far, of those that began before it was due. A hold-up is a wait for one step with one cause, and is measured in working hours. One that began before the job was due counts at its whole length so far, so the answer can change while the job is overdue. If the job was already waiting for another cause, the sheet says since when.
 - **Where does When it got stuck go?** Whenever the sheet says "Got stuck", to that moment. Otherwise it goes where it last went, or where choosing the job did, whichever came last.
 - **What does a sheet count after a jump?** Only the hours up to the clock. **When you chose it** goes back to the fuller split. That button and **When it got stuck** carry no figures.
 - **How long does Back to the late jobs last?** From when a late job is chosen until it's pressed or the sheet is closed, whichever jobs are chosen meanwhile, late or not. It keeps the moment when that first job was chosen. The other two buttons belong to the job on show.
 - **What if a binder is free while a job waits?** It's still waiting for a binder. The sheet names those who could do the work, whether they're busy or free.
 - **What does a tooltip do as the clock moves?** It closes as soon as its bar would say something else, or has gone, and so it does at a switch. Point at the bar again for a fresh one.
+- **Does a table keep its sort?** Only while its tab is open.
 - **How much drying remains?** As much as if the air stayed as it is, so the forecast changes when the damp comes and goes.
 
 ## The rules that it keeps

@@ -1,5 +1,7 @@
 # Reviews
 
+Both bugs below have since been fixed, and the owner has settled every question. README.md has the rules as they stand.
+
 ## 8 January 2027, at e130407
 
 One bug was found, and no wrong figure.
