@@ -1,6 +1,6 @@
 // The brief's two rules, checked on what the page really shows.
 import test_tabs { BrowserTab, css, open_tab, wait }
-import ./browsing { choose_late, clock, everything_shown, open_at, scrub, switch_on }
+import ./browsing { cells_of, choose_late, clock, everything_shown, open_at, scrub, switch_on }
 import ./samples { all_but_the_air }
 
 with test_tabs
@@ -51,9 +51,9 @@ test "the hours on show add up to the stays on show, by day and by night" {
   tab.click("Ledger")
   for date in 3..=13 {
     scrub(tab, date, if date % 2 == 0 { 3 } else { 14 }, minutes: 45)
-    rows = tab.texts(css(".ledger tbody :is(th, td)"))
-    expect rows.size >= 5 * 7
-    for row in rows.chunks(7) {
+    rows = cells_of(tab, ".ledger")
+    expect rows.size >= 5 and rows.all(row => row.size == 7)
+    for row in rows {
       expect row[1..5].sum(cell => quarters(cell)) == quarters(row[5])
     }
 
@@ -105,9 +105,9 @@ test "a job's shares read the same in the ledger, on its sheet and among the lat
   tab.click("Shares of the stay")
   late = tab.texts(css(".late-job cite"))
   lines = tab.texts(css(".late-job small"))
-  rows = tab.texts(css(".ledger tbody :is(th, td)"))
-  expect rows.size == 14 * 7 and not late.is_empty()
-  for row in rows.chunks(7) {
+  rows = cells_of(tab, ".ledger")
+  expect rows.size == 14 and rows.all(row => row.size == 7) and not late.is_empty()
+  for row in rows {
     tab.click(css(".ledger cite", text: row[0]))
     tab.click("Go to the end")
     delay = "{points(row[3]) + points(row[4])}%"

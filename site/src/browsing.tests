@@ -1,5 +1,5 @@
 // Steps and questions that the page tests share.
-import test_tabs { BrowserTab, css, open_tab }
+import test_tabs { BrowserTab, css, open_blank_tab, open_tab }
 import ./archive { Archive }
 import ./calendar { Time, november }
 import ./changes { Change, Changes }
@@ -15,6 +15,20 @@ pub fn scrub(tab: BrowserTab, date: Int, hours: Int, minutes: Int = 0) {
 pub fn open_at(date: Int, hours: Int, minutes: Int = 0) -> BrowserTab {
   tab = open_tab("/")
   scrub(tab, date, hours, minutes: minutes)
+  tab
+}
+
+pub fn open_in_shares(date: Int, hours: Int) -> BrowserTab {
+  tab = open_at(date, hours)
+  tab.click("Shares of the stay")
+  tab
+}
+
+pub fn open_phone(width: Int, height: Int) -> BrowserTab {
+  tab = open_blank_tab()
+  tab.add_touch_screen()
+  tab.resize(width, height)
+  tab.visit("/")
   tab
 }
 
@@ -42,7 +56,12 @@ pub fn everything_shown(tab: BrowserTab) -> List<Text> {
   })
 }
 
-// The rows of one of the comparison's tables, which all have four columns.
+// A table's cells, row by row.
+pub fn cells_of(tab: BrowserTab, selector: Str) -> List<List<Text>> {
+  columns = tab.count(css("{selector} thead th"))
+  tab.texts(css("{selector} tbody :is(th, td)")).chunks(columns).map(row => copy row)
+}
+
 pub fn rows_of(tab: BrowserTab, selector: Str) -> List<Text> {
-  tab.texts(css("{selector} tbody :is(th, td)")).chunks(4).map(row => row.join("|"))
+  cells_of(tab, selector).map(row => row.join("|"))
 }

@@ -1,6 +1,6 @@
 // Whatever the window's size, nothing is hidden or out of the keyboard's reach.
 import test_tabs { BrowserTab, becomes_true, css, open_tab, wait }
-import ./browsing { choose_late, open_at, switch_on }
+import ./browsing { choose_late, open_at, open_phone, switch_on }
 import ./changes { Change }
 import ./samples { all_but_the_air }
 
@@ -114,10 +114,7 @@ test "the notice stays in sight at the foot of the page" {
 
 test "on a small phone, a tap turns each change on, and no column or tab is cut off" {
   set_time_limit(120s)
-  tab = test_tabs.open_blank_tab()
-  tab.add_touch_screen()
-  tab.resize(320, 640)
-  tab.visit("/")
+  tab = open_phone(320, 640)
   choose_late(tab, "Choir Hymnals")
   tab.click("When you chose it")
   for change in Change.all {
@@ -136,10 +133,7 @@ test "on a small phone, a tap turns each change on, and no column or tab is cut 
 }
 
 test "on a small phone, a tap turns shares on and off, and the account's foot keeps to one line" {
-  tab = test_tabs.open_blank_tab()
-  tab.add_touch_screen()
-  tab.resize(320, 640)
-  tab.visit("/")
+  tab = open_phone(320, 640)
   tab.press_in("Moment", "right")
   height = tab.bounding_box(css(".total")).height
   for foot in ["100% of 1699¾ h", "1699¾ h"] {

@@ -1,5 +1,5 @@
-import test_tabs { BrowserTab, css, open_blank_tab, open_tab, wait }
-import ./browsing { clock, open_at, scrub }
+import test_tabs { BrowserTab, css, open_tab, wait }
+import ./browsing { clock, open_at, open_phone, scrub }
 import ./calendar { november, time_text }
 
 with test_tabs
@@ -96,14 +96,6 @@ test "the replay doesn't leap ahead after its tab has been hidden" {
   expect clock(tab) == "Monday 2 November 09:00"
 }
 
-fn open_phone() -> BrowserTab {
-  tab = open_blank_tab()
-  tab.add_touch_screen()
-  tab.resize(390, 800)
-  tab.visit("/")
-  tab
-}
-
 fn scrolled(tab: BrowserTab) -> F64 { -tab.bounding_box(css("html")).y }
 
 // Puts a finger on the middle of the scrubber, and slides it to each of these offsets in turn.
@@ -117,7 +109,7 @@ fn slide_finger(tab: BrowserTab, path: [(F64, F64)]) {
 }
 
 test "a swipe up from the scrubber scrolls the page, and leaves the clock" {
-  tab = open_phone()
+  tab = open_phone(390, 800)
   slide_finger(tab, [(0.0, -100.0)])
   tab.finger_up()
   expect scrolled(tab) > 50.0
@@ -125,7 +117,7 @@ test "a swipe up from the scrubber scrolls the page, and leaves the clock" {
 }
 
 test "a swipe up from the scrubber lets play go on" {
-  tab = open_phone()
+  tab = open_phone(390, 800)
   scrub(tab, 3, 9)
   tab.tap("Play")
   slide_finger(tab, [(0.0, -100.0)])
@@ -136,7 +128,7 @@ test "a swipe up from the scrubber lets play go on" {
 }
 
 test "a tap on the scrubber goes to its moment, and pauses there" {
-  tab = open_phone()
+  tab = open_phone(390, 800)
   if each(false, true) { tab.tap("Play") }
   tab.tap("Moment")
   wait(1s)
@@ -145,7 +137,7 @@ test "a tap on the scrubber goes to its moment, and pauses there" {
 
 // The page is partway down, so that it can scroll either way.
 fn open_scrolled_phone(is_playing: Bool) -> BrowserTab {
-  tab = open_phone()
+  tab = open_phone(390, 800)
   scrub(tab, 3, 9)
   if is_playing { tab.tap("Play") }
   tab.scroll_by(css(".clock"), 0.0, 400.0)
@@ -194,7 +186,7 @@ test "a drag that sets out sideways follows the finger and pauses, and doesn't s
 }
 
 test "a finger that wavers is still a tap, and one that's interrupted does nothing" {
-  tab = open_phone()
+  tab = open_phone(390, 800)
   slide_finger(tab, [(6.0, -6.0)])
   tab.cancel_touch()
   expect clock(tab) == "Friday 13 November 11:00"
@@ -210,7 +202,7 @@ test "nor does a swipe move the clock from anything else that a tap would" {
     ("Timeline", ".late-job:last-child"),
     ("Day book", ".day-book section:first-child .note:last-child"),
   )
-  tab = open_phone()
+  tab = open_phone(390, 800)
   tab.tap(record)
   tab.finger_down(css(target), 20.0, 4.0)
   tab.finger_move(css(target), 20.0, -96.0)

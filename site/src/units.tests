@@ -1,27 +1,21 @@
 import test_tabs { BrowserTab, css, open_tab, wait }
-import ./browsing { choose_late, clock, everything_shown, open_at, scrub }
+import ./browsing { choose_late, clock, everything_shown, open_in_shares, scrub }
 
 with test_tabs
 
 const switch_label = "Shares of the stay"
 
-fn open_in_shares(date: Int = 13, hours: Int = 11) -> BrowserTab {
-  tab = open_at(date, hours)
-  tab.click(switch_label)
-  tab
-}
-
 // Handwork; drying and its two lines; delay, three waits, avoidable and shop shut; and the foot.
 fn account(tab: BrowserTab) -> Text { tab.texts(css(".account dd")).join("|") }
 
 test "the shop's account is in shares of all the stays, under a sentence in hours" {
-  tab = open_in_shares()
+  tab = open_in_shares(13, 11)
   expect account(tab) == "14%|16%|13%|3%|70%|2%|2%|8%|12%|58%|100% of 1698 h"
   expect tab.texts(css(".finding strong")) == ["95%", "267½ h", "199¾ h"]
 }
 
 test "a late job's line is in shares, and its lateness in hours" {
-  tab = open_in_shares()
+  tab = open_in_shares(13, 11)
   expect tab.texts(css(".late-job:first-of-type :is(cite, .late, small)"))
     == ["Choir Hymnals", "47 h overdue", "10% handwork · 10% drying · 80% delay (15% avoidable)"]
   expect tab.texts(css(".late-job:last-of-type :is(cite, .late, small)"))
@@ -40,7 +34,7 @@ test "a sheet's account turns to shares, and the clock and the sheet's buttons s
 }
 
 test "with no stay yet, each share is a dash" {
-  tab = open_in_shares(date: 2, hours: 8)
+  tab = open_in_shares(2, 8)
   expect account(tab) == "–|–|–|–|–|–|–|–|–|–|0 h"
   scrub(tab, 2, 12)
   tab.click(css(".jobs cite", text: "Family Bible"))
@@ -74,7 +68,7 @@ test "hold-ups, the comparison and the other records stay in hours" {
 }
 
 test "the switch neither moves the clock nor starts or stops play" {
-  tab = open_in_shares(date: 4, hours: 12)
+  tab = open_in_shares(4, 12)
   wait(1s)
   expect clock(tab) == "Wednesday 4 November 12:00" and tab.is_visible("Play")
   tab.click("Play")
