@@ -1,6 +1,9 @@
 // The brief's two rules, checked on what the page really shows.
 import test_tabs { BrowserTab, css, open_tab, wait }
-import ./browsing { cells_of, choose_late, clock, everything_shown, open_at, scrub, switch_on }
+import ./browsing {
+  cells_of, choose_in_ledger, choose_in_timeline, choose_late, clock, everything_shown, open_at,
+  scrub, switch_on,
+}
 import ./samples { all_but_the_air }
 
 with test_tabs
@@ -89,7 +92,7 @@ fn expect_fair_shares(tab: BrowserTab) {
 test "the shares on show add up, and each is less than a point from its hours" {
   set_time_limit(120s)
   tab = open_tab("/")
-  if each(false, true) { tab.click(css(".jobs cite", text: "Choir Hymnals")) }
+  if each(false, true) { choose_in_timeline(tab, "Choir Hymnals") }
   if each(false, true) { switch_on(tab, all_but_the_air) }
   for date in 3..=13 {
     scrub(tab, date, if date % 2 == 0 { 3 } else { 14 }, minutes: 45)
@@ -108,7 +111,7 @@ test "a job's shares read the same in the ledger, on its sheet and among the lat
   rows = cells_of(tab, ".ledger")
   expect rows.size == 14 and rows.all(row => row.size == 7) and not late.is_empty()
   for row in rows {
-    tab.click(css(".ledger cite", text: row[0]))
+    choose_in_ledger(tab, row[0])
     tab.click("Go to the end")
     delay = "{points(row[3]) + points(row[4])}%"
     expect row[1..5].sum(cell => points(cell)) == 100

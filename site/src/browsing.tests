@@ -3,6 +3,8 @@ import test_tabs { BrowserTab, css, open_blank_tab, open_tab }
 import ./archive { Archive }
 import ./calendar { Time, november }
 import ./changes { Change, Changes }
+import ./craft { Binder, Press, Ticket }
+import ./invention/fortnight
 import ./replay { Entry }
 import ./scale
 
@@ -49,6 +51,14 @@ pub fn clock(tab: BrowserTab) -> Text { tab.texts(css(".clock .date, .clock .tim
 
 pub fn choose_late(tab: BrowserTab, title: Str) { tab.click(css(".late-job cite", text: title)) }
 
+pub fn choose_in_timeline(tab: BrowserTab, title: Str) { tab.click(css(".jobs cite", text: title)) }
+
+pub fn choose_in_ledger(tab: BrowserTab, title: Str) { tab.click(css(".ledger cite", text: title)) }
+
+pub fn choose_in_comparison(tab: BrowserTab, title: Str) {
+  tab.click(css(".verdicts cite", text: title))
+}
+
 pub fn everything_shown(tab: BrowserTab) -> List<Text> {
   tab.texts(css("[role=tab]")).reversed().map(record => {
     tab.click(record)
@@ -65,3 +75,23 @@ pub fn cells_of(tab: BrowserTab, selector: Str) -> List<List<Text>> {
 pub fn rows_of(tab: BrowserTab, selector: Str) -> List<Text> {
   cells_of(tab, selector).map(row => row.join("|"))
 }
+
+const tickets: List<Ticket> = fortnight.entries().filter_map(entry => {
+  :booked(ticket) = entry.event else return none
+  ticket
+})
+
+// The selector for the lane of one of the fortnight's jobs.
+pub fn lane_of(title: Str) -> Text {
+  ticket = tickets.first_where(each => each.title == title) else panic("no job has that title")
+  ".lane-{ticket.number}"
+}
+
+// A selector for each lane that the timeline can have, once this many jobs have come in.
+pub fn all_lanes(jobs: Int = tickets.size) -> List<Text> {
+  tickets[..jobs].map(ticket => lane_of(ticket.title))
+    + Press.all.map(press => ".lane-{press.name}")
+    + Binder.all.map(binder => ".lane-{binder.name}")
+}
+
+pub fn last_bar(lane: Str) -> Text { "{lane} .bar:not(:has(+ .bar))" }

@@ -2,7 +2,7 @@
 import random
 import test_tabs { BrowserTab, css, open_tab }
 import ./archive { Archive }
-import ./browsing { choose_late, clock, open_at, scrub, scrub_to }
+import ./browsing { choose_in_timeline, choose_late, clock, open_at, scrub, scrub_to }
 import ./calendar { Time, november, time_text }
 import ./changes { Changes }
 import ./replay { Entry }
@@ -48,8 +48,6 @@ test "the button follows the sheet in another shop too" {
   expect clock(tab) == "Tuesday 10 November 15:00"
   expect tab.texts(css(".obstacle li")) == ["Ruth was sewing Council Minutes."]
 }
-
-fn choose_in_timeline(tab: BrowserTab, title: Str) { tab.click(css(".jobs cite", text: title)) }
 
 test "a look at the job in the way keeps the way back" {
   tab = open_tab("/")

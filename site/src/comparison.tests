@@ -1,5 +1,5 @@
 import test_tabs { BrowserTab, css, open_tab }
-import ./browsing { clock, open_at, rows_of, scrub }
+import ./browsing { choose_in_comparison, clock, open_at, rows_of, scrub }
 
 with test_tabs
 
@@ -100,10 +100,10 @@ test "Tomas's change helps with presses emptied first, whichever was switched on
   expect changed[..3] == ["10", "2", "46½ h"]
   expect shop_lines(tab).has("Avoidable in all|211½ h|142½ h|69 h less")
 
-  tab.click(css(".verdicts cite", text: "Lichen Thesis"))
+  choose_in_comparison(tab, "Lichen Thesis")
   expect clock(tab) == "Friday 13 November 17:00"
     and tab.texts(css(".label h3")) == ["Lichen Thesis"]
-  tab.click(css(".verdicts cite", text: "County Atlas"))
+  choose_in_comparison(tab, "County Atlas")
   expect clock(tab) == "Friday 6 November 14:15" and tab.is_focused(css("#job-sheet"))
 }
 

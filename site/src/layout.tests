@@ -1,6 +1,6 @@
 // Whatever the window's size, nothing is hidden or out of the keyboard's reach.
 import test_tabs { BrowserTab, becomes_true, css, open_tab, wait }
-import ./browsing { choose_late, open_at, open_phone, switch_on }
+import ./browsing { choose_late, lane_of, open_at, open_phone, switch_on }
 import ./changes { Change }
 import ./samples { all_but_the_air }
 
@@ -26,7 +26,7 @@ test "a job's sheet keeps its way back in sight at the foot of the page" {
 test "tabbing back up to the records' tabs brings them into sight" {
   tab = open_tab("/")
   tab.resize(700, 500)
-  tab.focus(css(".lane-114 button"))
+  tab.focus(css("{lane_of("Visitors’ Book")} button"))
   for _ in 0..15 { tab.press("shift+tab") }
   expect tab.is_focused("Timeline")
   expect is_below_the_bar(tab, "Timeline")

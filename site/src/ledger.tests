@@ -1,5 +1,5 @@
 import test_tabs { css, open_tab }
-import ./browsing { clock, open_at, open_in_shares, rows_of }
+import ./browsing { choose_in_ledger, clock, open_at, open_in_shares, rows_of }
 
 with test_tabs
 
@@ -21,7 +21,7 @@ test "the ledger sorts by hours, and a late job in it leads to where it got stuc
   expect tab.texts(css(".ledger cite"))[..2] == ["County Atlas", "Wedding Album"]
   expect rows_of(tab, ".ledger")[1]
     == "Wedding Album|12¾ h|43 h|22½ h|113½ h|191¾ h|Left 39¾ h late"
-  tab.click(css(".ledger cite", text: "County Atlas"))
+  choose_in_ledger(tab, "County Atlas")
   expect clock(tab) == "Monday 9 November 08:00"
 }
 

@@ -1,10 +1,13 @@
 // Nothing from later leaks into the page. A leak looks the same played forward as scrubbed back, so
 // these tests compare the page with one whose log stops at the moment on the clock.
 import test_tabs { BrowserTab, css, open_tab }
-import ./browsing { choose_late, open_log, scrub_to, switch_on }
+import ./browsing {
+  all_lanes, choose_in_comparison, choose_in_ledger, choose_in_timeline, choose_late, last_bar,
+  open_log, scrub_to, switch_on,
+}
 import ./calendar { november }
 import ./changes { Change }
-import ./craft { Binder, Press }
+import ./craft { Press }
 import ./invention/fortnight
 import ./samples { all_but_the_air, combinations }
 
@@ -36,12 +39,8 @@ fn open_record(tab: BrowserTab, name: Str) { tab.click(css("[role=tab]", text: n
 // bar.
 fn marks(tab: BrowserTab) -> List<Text> {
   kinds = [".late", ".damp", ".damp-spell", ".dry", ".closed", ".bar", ".due", ".skyline"]
-  lanes = List.filled_by(14, i => "{101 + i}")
-    + Press.all.map(press => "{press.name}")
-    + Binder.all.map(binder => "{binder.name}")
-
   kinds.map(kind => "{kind} {tab.count(css(kind))}")
-    + lanes.filter_map(lane => mark(tab, ".lane-{lane} .bar:not(:has(+ .bar))", "data-tip"))
+    + all_lanes().filter_map(lane => mark(tab, last_bar(lane), "data-tip"))
     + Press.all.filter_map(press => mark(tab, ".{press.name} .gauge", "aria-valuenow"))
 }
 
@@ -88,8 +87,8 @@ test "each job's sheet, and where it jumps to, are what they would be if the log
   whole = open_tab("/")
   scrub_to(whole, time)
   cut = open_with_no_future(time)
-  for lane in 1..=whole.count(css(".jobs .lane")) {
-    for tab in [whole, cut] { tab.click(css(".jobs .lane:nth-child({lane}) button")) }
+  for title in whole.texts(css(".jobs cite")) {
+    for tab in [whole, cut] { choose_in_timeline(tab, title) }
     expect whole.screen() == cut.screen()
     for tab in [whole, cut] { scrub_to(tab, time) }
     expect whole.screen() == cut.screen()
@@ -104,7 +103,7 @@ test "a jump carries no figure back with it" {
   choose_late(jumped, title)
   place = jumped.value("Moment").to_int() else panic("the scrubber has no place")
   cut = open_with_no_future(scale.time_at(place))
-  cut.click(css(".jobs cite", text: title))
+  choose_in_timeline(cut, title)
 
   // The sheet's header and bookmarks differ, since only the one that jumped has a way back.
   expect jumped.texts(css(".margin header, .bookmarks"))
@@ -125,7 +124,7 @@ test "a changed page whose logs stop early really has the rest of neither" {
 fn tour(tab: BrowserTab, title: Str, time: Time) -> List<Text> {
   var seen: List<Text> = [tab.screen()]
   seen += tab.texts(css(".gain")) + tab.texts(css(".loss"))
-  tab.click(css(".verdicts cite", text: title))
+  choose_in_comparison(tab, title)
   seen.push(tab.screen())
   scrub_to(tab, time)
   for name in ["Ledger", "Day book", "Timeline"] {
@@ -173,6 +172,6 @@ test "shares that are scrubbed back to are what they would be if the logs stoppe
   cut.click("Shares of the stay")
   open_record(cut, "Ledger")
   expect whole.screen() == cut.screen() and whole.has_text(css(".total"), "100% of")
-  for tab in [whole, cut] { tab.click(css(".ledger cite", text: "County Atlas")) }
+  for tab in [whole, cut] { choose_in_ledger(tab, "County Atlas") }
   expect whole.screen() == cut.screen()
 }

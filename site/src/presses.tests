@@ -1,6 +1,6 @@
 import test_tabs { css }
 import ./archive { Archive }
-import ./browsing { open_at, open_log, scrub, scrub_to }
+import ./browsing { choose_in_timeline, open_at, open_log, scrub, scrub_to }
 import ./calendar { november }
 import ./craft { Binder }
 import ./drawn_logs { Moves, log_of }
@@ -69,7 +69,7 @@ test "a press's forecast changes as the air turns, and not before, and its gauge
 
   scrub(tab, 2, 13, minutes: 45)
   expect tab.texts(css(".nipping strong")) == ["Just dry"]
-  tab.click(css(".lane-1 button"))
+  choose_in_timeline(tab, "Atlas")
   expect tab.texts(css(".part.is-drying dd, .part.is-damp dd")) == ["4 h", "¾ h"]
 }
 

@@ -1,16 +1,16 @@
 import test_tabs { css, open_tab }
-import ./browsing { clock, open_at, scrub }
+import ./browsing { choose_in_timeline, clock, lane_of, open_at, scrub }
 
 with test_tabs
 
 test "each lane has what its job, press or binder has done so far" {
   tab = open_at(2, 15)
   tips = [
-    "lane-102 .is-drying",
-    "lane-103 .is-no_binder",
-    "lane-lying .is-dry_book",
-    "lane-tomas .bar:nth-child(2)",
-  ].map(bar => tab.attribute(css(".{bar}"), "data-tip") else "")
+    "{lane_of("Lichen Thesis")} .is-drying",
+    "{lane_of("Harbour Logs")} .is-no_binder",
+    ".lane-lying .is-dry_book",
+    ".lane-tomas .bar:nth-child(2)",
+  ].map(bar => tab.attribute(css(bar), "data-tip") else "")
   expect tips == [
     "Usual drying · 2 h from Mon 2, 11:45",
     "Waiting for a binder · 1 h from Mon 2, 14:00",
@@ -25,9 +25,9 @@ test "bars and due marks line up with the days, and a click goes to its moment" 
   tuesday = tab.bounding_box(css(".timeline .day:nth-child(7)"))
 
   // The hymnals waited for a press all that day, and the album was due at the end of it.
-  stuck = css(".lane-105 .is-full_press[data-tip$='Tue 10, 08:00']")
+  stuck = css("{lane_of("Choir Hymnals")} .is-full_press[data-tip$='Tue 10, 08:00']")
   bar = tab.bounding_box(stuck)
-  due = tab.bounding_box(css(".lane-106 .due"))
+  due = tab.bounding_box(css("{lane_of("Wedding Album")} .due"))
   expect (bar.x - tuesday.x).abs() < 0.5 and (bar.width - tuesday.width).abs() < 0.5
   expect (due.x + due.width / 2.0 - tuesday.x - tuesday.width).abs() < 0.5
 
@@ -37,7 +37,7 @@ test "bars and due marks line up with the days, and a click goes to its moment" 
 
 test "a job that isn't late opens its sheet, and the moment stays" {
   tab = open_tab("/")
-  tab.click(css(".lane-109 button"))
+  choose_in_timeline(tab, "Tide Poems")
   expect clock(tab) == "Friday 13 November 11:00"
   expect tab.texts(css(".label h3, .label strong, .total dd"))
     == ["Tide Poems", "Left on time", "102¼ h"]
@@ -47,8 +47,8 @@ test "a job that isn't late opens its sheet, and the moment stays" {
 test "choosing a late job twice keeps the way back" {
   tab = open_tab("/")
   scrub(tab, 12, 12)
-  tab.click(css(".lane-106 button"))
-  tab.click(css(".lane-106 button"))
+  choose_in_timeline(tab, "Wedding Album")
+  choose_in_timeline(tab, "Wedding Album")
   expect clock(tab) == "Thursday 5 November 08:00"
   tab.click("Back to the late jobs")
   expect clock(tab) == "Thursday 12 November 12:00"
@@ -67,9 +67,9 @@ test "a job that left on time isn't marked late once its date has passed" {
 
 test "one job's moments aren't offered on the next job's sheet" {
   tab = open_tab("/")
-  tab.click(css(".lane-106 button"))
+  choose_in_timeline(tab, "Wedding Album")
   expect tab.is_visible("When it got stuck")
-  tab.click(css(".lane-101 button"))
+  choose_in_timeline(tab, "Parish Registers")
   expect not tab.is_visible("When it got stuck")
 }
 

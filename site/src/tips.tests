@@ -1,13 +1,13 @@
 // A tooltip is as true of the moment on the clock as the rest of the page.
 import sim { always }
 import test_tabs { BrowserTab, css, open_tab, role, wait }
-import ./browsing { clock, open_at, scrub }
+import ./browsing { all_lanes, clock, lane_of, last_bar, open_at, scrub }
 
 with test_tabs
 
 fn tooltip(tab: BrowserTab) -> Text? { tab.texts(role(:tooltip)).first() }
 
-const last_red_bar = ".lane-110 .is-dry_book[data-tip$='Fri 13, 08:00']"
+const last_red_bar = "{lane_of("Kitchen Notebook")} .is-dry_book[data-tip$='Fri 13, 08:00']"
 
 test "a tooltip that opened during play doesn't keep its hours" {
   tab = open_tab("/")
@@ -57,14 +57,13 @@ test "in every lane, a tooltip says what its bar now does, or closes" {
   tab = open_at(10, 9)
   tab.click(second_press)
   tab.click("Timeline")
-  lanes = List.filled_by(tab.count(css(".jobs .lane")), i => "{101 + i}")
-    + ["lying", "nipping", "second_nipping", "standing", "ruth", "tomas", "ivy"]
+  lanes = all_lanes(jobs: tab.count(css(".jobs .lane")))
   expect lanes.size == tab.count(css(".lane"))
 
   for lane in lanes {
     if not tab.is_checked(second_press) { tab.click(second_press) }
     scrub(tab, 10, 9)
-    last = css(".lane-{lane} .bar:not(:has(+ .bar))")
+    last = css(last_bar(lane))
     tip = tab.attribute(last, "data-tip") else panic("the bar has no tip")
     from = tip.cut_text(" from ").1 else panic("the tip has no start")
 
@@ -76,7 +75,7 @@ test "in every lane, a tooltip says what its bar now does, or closes" {
     expect tooltip(tab) == if has_opened { some(tip) } else { none }
 
     change_the_page(tab, cause)
-    bar = css(".lane-{lane} .bar[data-tip$='{from}']")
+    bar = css("{lane} .bar[data-tip$='{from}']")
     always(() => is_true_or_closed(tab, bar), () => wait(600ms))
     expect clock(tab) != "Tuesday 10 November 09:00" or not tab.is_checked(second_press)
   }
@@ -84,7 +83,7 @@ test "in every lane, a tooltip says what its bar now does, or closes" {
 
 test "a tooltip that's still true stays open during play" {
   (target, tip) = each(
-    (css(".lane-107 .is-damp"), "Added by the damp · 22 h from Tue 10, 15:00"),
+    (css("{lane_of("County Atlas")} .is-damp"), "Added by the damp · 22 h from Tue 10, 15:00"),
     ("Go to the end", "Go to the end"),
   )
   tab = open_tab("/")

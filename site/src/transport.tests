@@ -1,5 +1,5 @@
 import test_tabs { BrowserTab, css, open_tab, wait }
-import ./browsing { clock, open_at, open_phone, scrub }
+import ./browsing { clock, lane_of, open_at, open_phone, scrub }
 import ./calendar { november, time_text }
 
 with test_tabs
@@ -198,7 +198,7 @@ test "a finger that wavers is still a tap, and one that's interrupted does nothi
 test "nor does a swipe move the clock from anything else that a tap would" {
   set_time_limit(120s)
   (record, target) = each(
-    ("Timeline", ".lane-105 .bars"),
+    ("Timeline", "{lane_of("Choir Hymnals")} .bars"),
     ("Timeline", ".late-job:last-child"),
     ("Day book", ".day-book section:first-child .note:last-child"),
   )

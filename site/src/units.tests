@@ -1,5 +1,7 @@
 import test_tabs { BrowserTab, css, open_tab, wait }
-import ./browsing { choose_late, clock, everything_shown, open_in_shares, scrub }
+import ./browsing {
+  choose_in_timeline, choose_late, clock, everything_shown, open_in_shares, scrub,
+}
 
 with test_tabs
 
@@ -37,7 +39,7 @@ test "with no stay yet, each share is a dash" {
   tab = open_in_shares(2, 8)
   expect account(tab) == "–|–|–|–|–|–|–|–|–|–|0 h"
   scrub(tab, 2, 12)
-  tab.click(css(".jobs cite", text: "Family Bible"))
+  choose_in_timeline(tab, "Family Bible")
   expect account(tab) == "–|–|–|–|–|–|–|–|–|–|0 h"
   scrub(tab, 2, 12, minutes: 15)
   expect account(tab) == "0%|0%|0%|0%|100%|0%|0%|100%|100%|0%|100% of ¼ h"

@@ -1,5 +1,7 @@
 import test_tabs { css, open_tab, wait }
-import ./browsing { choose_late, clock, everything_shown, open_at, scrub }
+import ./browsing {
+  choose_in_comparison, choose_in_timeline, choose_late, clock, everything_shown, open_at, scrub,
+}
 
 with test_tabs
 
@@ -78,7 +80,7 @@ test "the second nipping press dries a book, and is blamed, like any press" {
   scrub(tab, 11, 15)
   expect tab.texts(css(".second_nipping strong")) == ["3¾ h of drying left"]
 
-  tab.click(css(".verdicts cite", text: "Kitchen Notebook"))
+  choose_in_comparison(tab, "Kitchen Notebook")
   tab.click(css(".hold-up .when", text: "Tue 10, 16:45"))
   expect tab.texts(css(".obstacle .keyed, .obstacle li")) == [
     "No press: in proper use",
@@ -90,7 +92,7 @@ test "the second nipping press dries a book, and is blamed, like any press" {
 
 test "once Tomas mends, he's named in a wait for mending" {
   tab = open_at(2, 12)
-  tab.click(css(".jobs cite", text: "Family Bible"))
+  choose_in_timeline(tab, "Family Bible")
   expect tab.texts(css(".obstacle li")) == ["Ruth was sewing Parish Registers."]
   tab.click("Tomas mends and letters")
   expect tab.texts(css(".obstacle li"))
@@ -140,10 +142,10 @@ test "choosing the job again doesn't bring back the other fortnight's buttons" {
   tab = open_tab("/")
   choose_late(tab, "County Atlas")
   tab.click("A dehumidifier")
-  tab.click(css(".verdicts cite", text: "County Atlas"))
+  choose_in_comparison(tab, "County Atlas")
   expect tab.count(css(".bookmarks")) == 0
   tab.click("Go to the end")
-  tab.click(css(".verdicts cite", text: "County Atlas"))
+  choose_in_comparison(tab, "County Atlas")
   expect tab.count(css(".bookmarks button")) == 2
   tab.click("As it happened")
   expect tab.count(css(".bookmarks")) == 0

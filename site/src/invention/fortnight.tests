@@ -1,5 +1,5 @@
 import test_tabs { css, open_tab }
-import ../browsing { choose_late, scrub_to, switch_on }
+import ../browsing { choose_in_timeline, choose_late, scrub_to, switch_on }
 import ../calendar { Time, hours_text, time_text }
 import ../craft { Step, Task }
 import ../hours { Activity, Hours }
@@ -337,7 +337,7 @@ test "each job's sheet has the second opinion's account, hold-ups and blockers" 
   opinion = opinion_of(each(as_it_happened, all_but_the_air))
   order = orders.all[each(0..14)]
   tab = open_tab("/")
-  tab.click(css(".lane-{order.number} button"))
+  choose_in_timeline(tab, order.title)
   switch_on(tab, opinion.changes)
   scrub_to(tab, calendar.end)
 
