@@ -37,16 +37,6 @@ test "a moment looks the same played forward or scrubbed back to" {
   expect everything_shown(tab) == played
 }
 
-test "no job is named, and no damp is mentioned, before it comes" {
-  tab = open_at(9, 8, minutes: 45)
-  before = everything_shown(tab).join(" ")
-  scrub(tab, 9, 11)
-  after = everything_shown(tab).join(" ")
-  for news in ["Kitchen Notebook", "damp spell", "Damp air"] {
-    expect not before.contains(news) and after.contains(news)
-  }
-}
-
 test "the hours on show add up to the stays on show, by day and by night" {
   set_time_limit(120s)
   tab = open_tab("/")

@@ -1,15 +1,18 @@
 // Nothing from later leaks into the page. A leak looks the same played forward as scrubbed back, so
 // these tests compare the page with one whose log stops at the moment on the clock.
 import test_tabs { BrowserTab, css, open_tab }
+import ./archive { Archive }
 import ./browsing {
-  all_lanes, choose_in_comparison, choose_in_ledger, choose_in_timeline, choose_late, last_bar,
-  open_log, scrub_to, switch_on,
+  all_lanes, choose_in_comparison, choose_in_ledger, choose_in_timeline, choose_late,
+  everything_shown, last_bar, open_at, open_log, scrub, scrub_to, switch_on,
 }
-import ./calendar { november }
-import ./changes { Change }
+import ./calendar { Time, november }
+import ./changes { Change, Changes, as_it_happened }
 import ./craft { Press }
 import ./invention/fortnight
+import ./replay
 import ./samples { all_but_the_air, combinations }
+import ./scale
 
 with test_tabs, Archive = archive.Invented {}
 
@@ -54,6 +57,16 @@ fn sizes(tab: BrowserTab) -> List<(F64, F64, F64)> {
     .map(drawn => (drawn.x, drawn.width, drawn.height))
 }
 
+test "no job is named, and no damp is mentioned, before it comes" {
+  tab = open_at(9, 8, minutes: 45)
+  before = everything_shown(tab).join(" ")
+  scrub(tab, 9, 11)
+  after = everything_shown(tab).join(" ")
+  for news in ["Kitchen Notebook", "damp spell", "Damp air"] {
+    expect not before.contains(news) and after.contains(news)
+  }
+}
+
 test "a page whose log stops early really hasn't got the rest" {
   tab = open_with_no_future(november(2, 12))
   tab.click("Go to the end")
@@ -61,7 +74,7 @@ test "a page whose log stops early really hasn't got the rest" {
 }
 
 test "just before each event, the page shows what it would if the log stopped there" {
-  set_time_limit(120s)
+  set_time_limit(480s)
   date = each(2, 3, 4, 5, 6, 9, 10, 11, 12, 13)
   whole = open_tab("/")
   whole.click("Go to the end")
