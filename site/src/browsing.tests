@@ -95,3 +95,13 @@ pub fn all_lanes(jobs: Int = tickets.size) -> List<Text> {
 }
 
 pub fn last_bar(lane: Str) -> Text { "{lane} .bar:not(:has(+ .bar))" }
+
+// Reads a figure such as "12¾ h" as a number of quarters.
+pub fn quarters(figure: Str) -> Int {
+  number = figure.strip_suffix(" h") else panic("that isn't a number of hours")
+  for i, fraction in ["¼", "½", "¾"] {
+    if number.strip_suffix(fraction) is some(whole) { return quarters("0{whole} h") + i + 1 }
+  }
+
+  4 * (number.to_int() else panic("that isn't a number of hours"))
+}

@@ -83,6 +83,19 @@ test "Tab stops in the margin and in the records, whatever they hold" {
   expect reached.size == 2
 }
 
+test "the page fits a phone" {
+  set_time_limit(120s)
+  tab = open_tab("/")
+  tab.resize(360, 740)
+  for record in ["Ledger", "Day book", "Timeline"] {
+    tab.click(record)
+    expect not tab.overflows_horizontally(css("html"))
+  }
+
+  choose_late(tab, "Kitchen Notebook")
+  expect not tab.overflows_horizontally(css("html"))
+}
+
 test "on a small phone, Play doesn't cover the state of the air" {
   tab = open_at(11, 13)
   tab.resize(320, 640)

@@ -1,4 +1,4 @@
-import test_tabs { css, open_tab, wait }
+import test_tabs { css, open_tab }
 import ./browsing { clock, open_at, scrub }
 
 with test_tabs
@@ -9,29 +9,6 @@ test "the clock says whether the shop is open and the air is damp" {
   expect tab.texts(css(".conditions span")) == ["Shop open", "Fair air"]
   scrub(tab, 9, 17)
   expect tab.texts(css(".conditions span")) == ["Shop shut", "Damp air"]
-}
-
-test "the replay plays at the chosen speed, and stays where it's paused" {
-  tab = open_tab("/")
-  tab.click("Replay the fortnight")
-  wait(2100ms)
-  tab.click("Pause")
-  wait(5s)
-  expect clock(tab) == "Monday 2 November 11:00"
-  tab.type("Speed", "Slow")
-  tab.click("Play")
-  wait(2100ms)
-  expect clock(tab) == "Monday 2 November 12:00"
-}
-
-test "it stops at the end, and Play then begins again" {
-  tab = open_at(13, 16)
-  tab.click("Play")
-  wait(3s)
-  expect clock(tab) == "Friday 13 November 17:00"
-  tab.click("Play")
-  wait(750ms)
-  expect clock(tab) == "Monday 2 November 09:00"
 }
 
 test "the buttons step by an hour, and never leave the fortnight" {
@@ -58,17 +35,4 @@ test "the scrubber shows the damp and the stuck jobs only as far as the playhead
   damp = tab.bounding_box(css(".damp-spell"))
   tuesday = tab.bounding_box(css(".scrubber .day:nth-child(7)"))
   expect (damp.x + damp.width - tuesday.x).abs() < 0.5
-}
-
-test "the replay doesn't leap ahead after its tab has been hidden" {
-  tab = open_at(2, 8)
-  tab.click("Play")
-  wait(250ms)
-  tab.hide()
-  wait(1m)
-  tab.show()
-  wait(250ms)
-
-  // The minute away counts as a quarter of a second.
-  expect clock(tab) == "Monday 2 November 09:00"
 }

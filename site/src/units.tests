@@ -1,7 +1,9 @@
 import test_tabs { BrowserTab, css, open_tab, wait }
 import ./browsing {
-  choose_in_timeline, choose_late, clock, everything_shown, open_in_shares, scrub,
+  cells_of, choose_in_ledger, choose_in_timeline, choose_late, clock, everything_shown, open_at,
+  open_in_shares, quarters, scrub, switch_on,
 }
+import ./samples { all_but_the_air }
 
 with test_tabs
 
@@ -43,6 +45,62 @@ test "with no stay yet, each share is a dash" {
   expect account(tab) == "–|–|–|–|–|–|–|–|–|–|0 h"
   scrub(tab, 2, 12, minutes: 15)
   expect account(tab) == "0%|0%|0%|0%|100%|0%|0%|100%|100%|0%|100% of ¼ h"
+}
+
+fn points(figure: Str) -> Int {
+  figure.strip_suffix("%")?.to_int() else panic("that isn't a share")
+}
+
+// Turns shares on and off, and holds the account on show to its own hours.
+fn expect_fair_shares(tab: BrowserTab) {
+  in_hours = tab.texts(css(".account dd"))
+  tab.click(switch_label)
+  in_shares = tab.texts(css(".account dd"))
+  heads = tab.texts(css(".head dd")).map(figure => points(figure))
+  parts = tab.texts(css(".part dd")).map(figure => points(figure))
+  expect heads.sum() == 100 and heads[1] == parts[..2].sum() and heads[2] == parts[2..].sum()
+  expect tab.texts(css(".brace dd")) == ["{parts[2..5].sum()}%"]
+  expect in_shares[10] == "100% of {in_hours[10]}"
+  stay = quarters(in_hours[10])
+  for i in 0..10 {
+    expect (points(in_shares[i]) * stay - 100 * quarters(in_hours[i])).abs() < stay
+  }
+
+  tab.click(switch_label)
+}
+
+test "the shares on show add up, and each is less than a point from its hours" {
+  set_time_limit(120s)
+  tab = open_tab("/")
+  if each(false, true) { choose_in_timeline(tab, "Choir Hymnals") }
+  if each(false, true) { switch_on(tab, all_but_the_air) }
+  for date in 3..=13 {
+    scrub(tab, date, if date % 2 == 0 { 3 } else { 14 }, minutes: 45)
+    expect_fair_shares(tab)
+  }
+}
+
+test "a job's shares read the same in the ledger, on its sheet and among the late jobs" {
+  set_time_limit(120s)
+  tab = open_at(13, 17)
+  if each(false, true) { switch_on(tab, all_but_the_air) }
+  tab.click("Ledger")
+  tab.click(switch_label)
+  late = tab.texts(css(".late-job cite"))
+  lines = tab.texts(css(".late-job small"))
+  rows = cells_of(tab, ".ledger")
+  expect rows.size == 14 and rows.all(row => row.size == 7) and not late.is_empty()
+  for row in rows {
+    choose_in_ledger(tab, row[0])
+    tab.click("Go to the end")
+    delay = "{points(row[3]) + points(row[4])}%"
+    expect row[1..5].sum(cell => points(cell)) == 100
+    expect tab.texts(css(".account :is(.head, .brace, .is-shut, .total) dd"))
+      == [row[1], row[2], delay, row[3], row[4], "100% of {row[5]}"]
+    if late.find(row[0]) is some(i) {
+      expect lines[i] == "{row[1]} handwork · {row[2]} drying · {delay} delay ({row[3]} avoidable)"
+    }
+  }
 }
 
 test "the page opens in hours, and is just as it was once shares are off again" {
