@@ -1,14 +1,42 @@
-// Where a sheet's buttons go, whatever has been done since its job was chosen.
+// What choosing a job does, and where its sheet's buttons go, whatever has been done since.
 import random
-import test_tabs { BrowserTab, css, open_tab }
+import test_tabs { BrowserTab, css, open_tab, wait }
 import ./archive { Archive }
-import ./browsing { choose_in_timeline, choose_late, clock, open_at, scrub, scrub_to }
+import ./browsing {
+  choose_in_comparison, choose_in_timeline, choose_late, clock, open_at, scrub, scrub_to,
+}
 import ./calendar { Time, november, time_text }
 import ./changes { Changes }
 import ./replay { Entry }
 import ./samples { sewing, ticket }
 
 with test_tabs
+
+test "a job that isn't late opens its sheet, and the moment stays" {
+  tab = open_tab("/")
+  choose_in_timeline(tab, "Tide Poems")
+  expect clock(tab) == "Friday 13 November 11:00"
+  expect tab.texts(css(".label h3, .label strong, .total dd"))
+    == ["Tide Poems", "Left on time", "102¼ h"]
+  expect tab.count(css(".obstacle, .bookmarks")) == 0
+}
+
+test "choosing while it plays stops the replay at the stuck moment" {
+  tab = open_tab("/")
+  tab.click("Play")
+  wait(500ms)
+  choose_late(tab, "County Atlas")
+  wait(2s)
+  expect clock(tab) == "Monday 9 November 08:00"
+}
+
+test "one job's moments aren't offered on the next job's sheet" {
+  tab = open_tab("/")
+  choose_in_timeline(tab, "Wedding Album")
+  expect tab.is_visible("When it got stuck")
+  choose_in_timeline(tab, "Parish Registers")
+  expect not tab.is_visible("When it got stuck")
+}
 
 test "a job that was chosen early got stuck where its sheet now says" {
   tab = open_at(10, 13)
@@ -49,6 +77,16 @@ test "the button follows the sheet in another shop too" {
   expect tab.texts(css(".obstacle li")) == ["Ruth was sewing Council Minutes."]
 }
 
+test "choosing a late job twice keeps the way back" {
+  tab = open_tab("/")
+  scrub(tab, 12, 12)
+  choose_in_timeline(tab, "Wedding Album")
+  choose_in_timeline(tab, "Wedding Album")
+  expect clock(tab) == "Thursday 5 November 08:00"
+  tab.click("Back to the late jobs")
+  expect clock(tab) == "Thursday 12 November 12:00"
+}
+
 test "a look at the job in the way keeps the way back" {
   tab = open_tab("/")
   choose_late(tab, "Choir Hymnals")
@@ -71,6 +109,37 @@ test "a second late job has its own buttons, and the first one's way back" {
   expect clock(tab) == "Thursday 12 November 10:00"
   tab.click("Back to the late jobs")
   expect clock(tab) == "Friday 13 November 11:00"
+}
+
+test "a switch leaves a sheet on its job without its two buttons, and can be undone" {
+  tab = open_tab("/")
+  choose_late(tab, "Wedding Album")
+  tab.click("As it happened")
+  expect tab.count(css(".bookmarks button")) == 2
+  figures = css(".transport, .floor, .margin section > :not(.bookmarks), .panel")
+  before = tab.texts(figures)
+
+  tab.click("Empty presses first")
+  expect clock(tab) == "Thursday 5 November 08:00" and tab.texts(figures) != before
+  expect tab.texts(css(".label h3")) == ["Wedding Album"] and tab.count(css(".bookmarks")) == 0
+
+  tab.click("As it happened")
+  expect tab.texts(figures) == before and tab.count(css(".bookmarks")) == 0
+  tab.click("Back to the late jobs")
+  expect clock(tab) == "Friday 13 November 11:00"
+}
+
+test "choosing the job again doesn't bring back the other fortnight's buttons" {
+  tab = open_tab("/")
+  choose_late(tab, "County Atlas")
+  tab.click("A dehumidifier")
+  choose_in_comparison(tab, "County Atlas")
+  expect tab.count(css(".bookmarks")) == 0
+  tab.click("Go to the end")
+  choose_in_comparison(tab, "County Atlas")
+  expect tab.count(css(".bookmarks button")) == 2
+  tab.click("As it happened")
+  expect tab.count(css(".bookmarks")) == 0
 }
 
 // Atlas waits two hours for a binder from 08:00, and then for good from 11:00. It's due at 12:00,

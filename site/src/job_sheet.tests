@@ -1,4 +1,4 @@
-import test_tabs { css, open_tab, wait }
+import test_tabs { css, open_tab }
 import ./archive { Archive }
 import ./browsing { choose_late, clock, open_at, open_log, rows_of, scrub }
 import ./calendar { november }
@@ -85,15 +85,6 @@ test "each hold-up on the sheet leads to its own moment, and names what was in t
   ]
   tab.click("Close the sheet")
   expect clock(tab) == "Wednesday 11 November 13:00" and tab.is_visible("Late jobs")
-}
-
-test "choosing while it plays stops the replay at the stuck moment" {
-  tab = open_tab("/")
-  tab.click("Play")
-  wait(500ms)
-  choose_late(tab, "County Atlas")
-  wait(2s)
-  expect clock(tab) == "Monday 9 November 08:00"
 }
 
 test "an open sheet shows nothing of a job before it came in" {

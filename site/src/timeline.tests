@@ -1,5 +1,5 @@
 import test_tabs { css, open_tab }
-import ./browsing { choose_in_timeline, clock, lane_of, open_at, scrub }
+import ./browsing { clock, lane_of, open_at }
 
 with test_tabs
 
@@ -35,25 +35,6 @@ test "bars and due marks line up with the days, and a click goes to its moment" 
   expect clock(tab) == "Tuesday 10 November 12:30"
 }
 
-test "a job that isn't late opens its sheet, and the moment stays" {
-  tab = open_tab("/")
-  choose_in_timeline(tab, "Tide Poems")
-  expect clock(tab) == "Friday 13 November 11:00"
-  expect tab.texts(css(".label h3, .label strong, .total dd"))
-    == ["Tide Poems", "Left on time", "102¼ h"]
-  expect tab.count(css(".obstacle, .bookmarks")) == 0
-}
-
-test "choosing a late job twice keeps the way back" {
-  tab = open_tab("/")
-  scrub(tab, 12, 12)
-  choose_in_timeline(tab, "Wedding Album")
-  choose_in_timeline(tab, "Wedding Album")
-  expect clock(tab) == "Thursday 5 November 08:00"
-  tab.click("Back to the late jobs")
-  expect clock(tab) == "Thursday 12 November 12:00"
-}
-
 test "the timeline's thread is at the playhead" {
   tab = open_at(10, 8)
   thread = tab.bounding_box(css(".timeline .now"))
@@ -63,14 +44,6 @@ test "the timeline's thread is at the playhead" {
 
 test "a job that left on time isn't marked late once its date has passed" {
   expect open_at(11, 9).texts(css(".name:has(.late) cite")) == ["Wedding Album", "County Atlas"]
-}
-
-test "one job's moments aren't offered on the next job's sheet" {
-  tab = open_tab("/")
-  choose_in_timeline(tab, "Wedding Album")
-  expect tab.is_visible("When it got stuck")
-  choose_in_timeline(tab, "Parish Registers")
-  expect not tab.is_visible("When it got stuck")
 }
 
 // That never happened, but it does in a changed shop.

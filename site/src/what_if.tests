@@ -120,37 +120,6 @@ test "with a dehumidifier, neither the scrubber nor the day book has a damp spel
   expect tab.count(css(".damp-spell")) == 0 and not tab.has_text(css(".day-book"), "damp")
 }
 
-test "a switch leaves a sheet on its job without its two buttons, and can be undone" {
-  tab = open_tab("/")
-  choose_late(tab, "Wedding Album")
-  tab.click("As it happened")
-  expect tab.count(css(".bookmarks button")) == 2
-  figures = css(".transport, .floor, .margin section > :not(.bookmarks), .panel")
-  before = tab.texts(figures)
-
-  tab.click("Empty presses first")
-  expect clock(tab) == "Thursday 5 November 08:00" and tab.texts(figures) != before
-  expect tab.texts(css(".label h3")) == ["Wedding Album"] and tab.count(css(".bookmarks")) == 0
-
-  tab.click("As it happened")
-  expect tab.texts(figures) == before and tab.count(css(".bookmarks")) == 0
-  tab.click("Back to the late jobs")
-  expect clock(tab) == "Friday 13 November 11:00"
-}
-
-test "choosing the job again doesn't bring back the other fortnight's buttons" {
-  tab = open_tab("/")
-  choose_late(tab, "County Atlas")
-  tab.click("A dehumidifier")
-  choose_in_comparison(tab, "County Atlas")
-  expect tab.count(css(".bookmarks")) == 0
-  tab.click("Go to the end")
-  choose_in_comparison(tab, "County Atlas")
-  expect tab.count(css(".bookmarks button")) == 2
-  tab.click("As it happened")
-  expect tab.count(css(".bookmarks")) == 0
-}
-
 test "the page is the same whenever, and in whatever order, the changes were switched" {
   set_time_limit(120s)
   direct = open_at(13, 17)
