@@ -77,6 +77,44 @@ test "the button follows the sheet in another shop too" {
   expect tab.texts(css(".obstacle li")) == ["Ruth was sewing Council Minutes."]
 }
 
+test "while a job isn't late, the button goes where it last went" {
+  tab = open_tab("/")
+  tab.click("Tomas mends and letters")
+  tab.click("Go to the end")
+  choose_late(tab, "County Atlas")
+  for (date, hours, expected) in [
+    (9, 12, "Monday 9 November 15:30"),
+    (10, 13, "Wednesday 4 November 10:00"),
+    (9, 12, "Wednesday 4 November 10:00"),
+  ] {
+    scrub(tab, date, hours)
+    tab.click("When it got stuck")
+    expect clock(tab) == expected
+  }
+}
+
+test "before its job came in, a sheet has only the way back" {
+  tab = open_tab("/")
+  choose_late(tab, "Kitchen Notebook")
+  tab.click("Go to the start")
+  expect tab.is_visible("This job hasn’t come in yet.") and tab.is_visible("Back to the late jobs")
+  expect not tab.is_visible("When it got stuck") and not tab.is_visible("When you chose it")
+  scrub(tab, 10, 9)
+  expect tab.is_visible("When you chose it")
+  tab.click("When it got stuck")
+  expect clock(tab) == "Wednesday 11 November 13:00"
+}
+
+test "choosing the job on show again, while it isn't late, goes back to where it got stuck" {
+  tab = open_tab("/")
+  choose_late(tab, "Wedding Album")
+  scrub(tab, 6, 12)
+  choose_in_timeline(tab, "Wedding Album")
+  expect clock(tab) == "Thursday 5 November 08:00"
+  tab.click("When you chose it")
+  expect clock(tab) == "Friday 13 November 11:00"
+}
+
 test "choosing a late job twice keeps the way back" {
   tab = open_tab("/")
   scrub(tab, 12, 12)
@@ -109,6 +147,18 @@ test "a second late job has its own buttons, and the first one's way back" {
   expect clock(tab) == "Thursday 12 November 10:00"
   tab.click("Back to the late jobs")
   expect clock(tab) == "Friday 13 November 11:00"
+}
+
+test "Escape forgets the way back" {
+  tab = open_tab("/")
+  choose_late(tab, "Law Reports")
+  tab.press("escape")
+  expect clock(tab) == "Monday 9 November 15:00" and tab.is_visible("No job is late yet.")
+  scrub(tab, 12, 10)
+  choose_late(tab, "Wedding Album")
+  tab.click("Back to the late jobs")
+  expect clock(tab) == "Thursday 12 November 10:00"
+  expect tab.texts(css(".late-job cite")) == ["Wedding Album", "County Atlas", "Choir Hymnals"]
 }
 
 test "a switch leaves a sheet on its job without its two buttons, and can be undone" {

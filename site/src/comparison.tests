@@ -54,6 +54,14 @@ test "each of the shop's columns is that fortnight's own account" {
   expect tab.texts(css(".figures tbody tr > :nth-child(3)"))[3..] == changed
 }
 
+test "drying and usual drying can go opposite ways" {
+  tab = open_at(12, 12)
+  for label in ["A second nipping press", "A dehumidifier"] { tab.click(label) }
+  lines = shop_lines(tab)
+  expect lines[4..6] == ["Drying|224¾ h|189 h|35¾ h less", "Usual drying|175¾ h|189 h|13¼ h more"]
+  expect lines.last() == "All jobs’ stays so far|1537 h|1509¼ h|27¾ h less"
+}
+
 test "a verdict says only what's known by the clock" {
   tab = open_tab("/")
   tab.click("Empty presses first")

@@ -1,6 +1,6 @@
 import test_tabs { css, open_tab }
 import ./archive { Archive }
-import ./browsing { choose_late, clock, open_at, open_log, rows_of, scrub }
+import ./browsing { choose_in_comparison, choose_late, clock, open_at, open_log, rows_of, scrub }
 import ./calendar { november }
 import ./changes { Change }
 import ./replay { Entry }
@@ -176,4 +176,15 @@ test "with all four changes, a sheet has each line's difference, and its verdict
   scrub(tab, 9, 15, minutes: 30)
   expect rows_of(tab, ".beside").last() == "Stay so far|126½ h|124½ h|2 h less"
   expect tab.texts(css(".beside .verdict")) == ["At least 2 h sooner"]
+}
+
+test "a job that has left only the changed shop has its whole stay there, and its stay so far beside" {
+  tab = open_at(5, 9)
+  tab.click("Empty presses first")
+  choose_in_comparison(tab, "Lichen Thesis")
+  expect tab.texts(css(":is(.brace, .total) > *")) == ["avoidable", "2¼ h", "Whole stay", "53 h"]
+  beside = rows_of(tab, ".beside")
+  expect beside.has("Avoidable in all|9¼ h|2¼ h|7 h less")
+  expect beside.last() == "Stay so far|73 h|53 h|20 h less"
+  expect tab.texts(css(".beside .verdict")) == ["At least 20 h sooner"]
 }

@@ -93,6 +93,18 @@ test "nobody is at work on a press once they've gone home" {
   expect tab.texts(css(".lying strong")) == ["Ivy is gluing"]
 }
 
+test "a book that's half in overnight holds up nobody until opening" {
+  tab = open_at(9, 22)
+  tab.click("Tomas mends and letters")
+  card = css(".standing p")
+  then = "Then 22 h to dry in fair air"
+  expect tab.texts(card) == ["Family Bible", "Left until opening", then]
+  scrub(tab, 10, 8)
+  expect tab.texts(card) == ["Family Bible", "Tomas is covering", then, "Holding up County Atlas"]
+  scrub(tab, 10, 8, minutes: 45)
+  expect tab.texts(card)[1..3] == ["44 h of drying left", "Dry Thu 12, 04:45 if the air stays damp"]
+}
+
 test "in any log, a press names a binder just when their bench has its book" (moves: Moves) {
   set_time_limit(120s)
   tab = open_log(log_of(moves))

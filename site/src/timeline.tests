@@ -46,6 +46,20 @@ test "a job that left on time isn't marked late once its date has passed" {
   expect open_at(11, 9).texts(css(".name:has(.late) cite")) == ["Wedding Album", "County Atlas"]
 }
 
+test "a press's lane follows a book from going in to coming out" {
+  tab = open_tab("/")
+  bars = ".lane-standing [data-tip^='County Atlas']"
+  expect tab.count(css(bars)) == 4
+  for (fill, tip) in [
+    ("handwork", "going in · 3 h from Mon 9, 14:00"),
+    ("drying", "drying · 22 h from Mon 9, 17:00"),
+    ("damp", "still drying, in the time added by the damp · 22 h from Tue 10, 15:00"),
+    ("dry_book", "dry, but not taken out · ¼ h from Wed 11, 13:00"),
+  ] {
+    expect tab.attribute(css("{bars}.is-{fill}"), "data-tip") == "County Atlas {tip}"
+  }
+}
+
 // That never happened, but it does in a changed shop.
 test "a book that's left half in a press overnight isn't said to be going in" {
   tab = open_tab("/")

@@ -1,7 +1,7 @@
 import test_tabs { BrowserTab, css, open_tab, wait }
 import ./browsing {
-  cells_of, choose_in_ledger, choose_in_timeline, choose_late, clock, everything_shown, open_at,
-  open_in_shares, quarters, scrub, switch_on,
+  cells_of, choose_in_comparison, choose_in_ledger, choose_in_timeline, choose_late, clock,
+  everything_shown, open_at, open_in_shares, quarters, rows_of, scrub, switch_on,
 }
 import ./samples { all_but_the_air }
 
@@ -35,6 +35,16 @@ test "a sheet's account turns to shares, and the clock and the sheet's buttons s
   for button in ["When it got stuck", "When you chose it", "Back to the late jobs"] {
     expect tab.is_visible(button)
   }
+}
+
+test "in a changed shop, a sheet's account turns to shares, and the table beside it stays" {
+  tab = open_at(5, 9)
+  tab.click("Empty presses first")
+  choose_in_comparison(tab, "Lichen Thesis")
+  beside = rows_of(tab, ".beside")
+  tab.click(switch_label)
+  expect account(tab) == "26%|47%|47%|0%|27%|0%|0%|4%|4%|23%|100% of 53 h"
+  expect rows_of(tab, ".beside") == beside and beside.size == 11
 }
 
 test "with no stay yet, each share is a dash" {
