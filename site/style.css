@@ -98,7 +98,7 @@ cite { font: italic 1.12em/1.2 var(--font-heading); }
 
 /* Each heading has one fill, wherever it's drawn. */
 .is-handwork { --fill: var(--handwork); }
-.is-drying { --fill: var(--drying); }
+.is-usual_drying { --fill: var(--drying); }
 .is-damp { --fill: repeating-linear-gradient(135deg, var(--drying) 0 2px, var(--sheet) 2px 3.5px); }
 .is-dry_book { --fill: var(--dry-book); }
 .is-full_press { --fill: var(--full-press); }

@@ -2,7 +2,7 @@
 // With the system's forced colours on, every mark shows. It's judged by the pixels on the screen.
 import { withPage } from "./chromium.mjs";
 
-const headings = ["handwork", "drying", "damp", "dry_book", "full_press", "no_binder", "shut"];
+const headings = ["handwork", "usual_drying", "damp", "dry_book", "full_press", "no_binder", "shut"];
 
 // The marks of a fresh page, and the fewest of each that there should be.
 const named = {

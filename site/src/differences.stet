@@ -127,7 +127,7 @@ fn of_accounts(actual: Hours, changed: Hours) -> List<Line> {
   [
     spent_on(:handwork, actual, changed),
     Line { measure: :drying, actual: actual.drying(), changed: changed.drying() },
-    spent_on(:drying, actual, changed),
+    spent_on(:usual_drying, actual, changed),
     spent_on(:damp, actual, changed),
     Line { measure: :delay, actual: actual.delay(), changed: changed.delay() },
     spent_on(:dry_book, actual, changed),

@@ -4,10 +4,10 @@ import ./track { Track }
 
 pub type Activity =
   | handwork
-  | drying      // The time that the paste takes in fair air.
-  | damp        // The drying that goes on beyond that.
-  | dry_book    // Waiting for a press that holds a book which is already dry.
-  | full_press  // Waiting for a press that's in proper use.
+  | usual_drying  // The time that the paste takes in fair air.
+  | damp          // The drying that goes on beyond that.
+  | dry_book      // Waiting for a press that holds a book which is already dry.
+  | full_press    // Waiting for a press that's in proper use.
   | no_binder
   | shut  // Neither in hand nor drying, with the shop shut.
 
@@ -34,7 +34,7 @@ pub fn Hours.total(self) -> Quarters { @handwork + @drying() + @delay() }
 pub fn Hours.spent_on(self, activity: Activity) -> edit Quarters {
   match activity {
     :handwork => @handwork
-    :drying => @usual_drying
+    :usual_drying => @usual_drying
     :damp => @damp
     :dry_book => @dry_book
     :full_press => @full_press
@@ -46,7 +46,7 @@ pub fn Hours.spent_on(self, activity: Activity) -> edit Quarters {
 // Each of an account's subtotals is made of the lines that belong under it.
 pub proof fn subtotals_have_their_own_lines(counted: Hours) {
   claim counted.handwork == counted.spent_on(:handwork)
-  claim counted.drying() == counted.spent_on(:drying) + counted.spent_on(:damp)
+  claim counted.drying() == counted.spent_on(:usual_drying) + counted.spent_on(:damp)
   claim counted.avoidable()
     == counted.spent_on(:dry_book) + counted.spent_on(:full_press) + counted.spent_on(:no_binder)
   claim counted.delay() == counted.avoidable() + counted.spent_on(:shut)

@@ -5,7 +5,7 @@ fn track_of(quarters: [Activity]) -> Track<Activity> {
 }
 
 test "quarters that are alike join into one span" {
-  spans = track_of([:handwork, :handwork, :drying, :handwork]).spans
+  spans = track_of([:handwork, :handwork, :usual_drying, :handwork]).spans
   expect spans.map(span => (span.from, span.until)) == [(100, 102), (102, 103), (103, 104)]
 }
 
@@ -16,7 +16,7 @@ test "every quarter is counted under its own heading" (quarters: List<Activity>)
     expect hours.spent_on(activity) == quarters.count(other => other == activity)
   }
 
-  expect hours.drying() == quarters.count(activity => activity is :drying | :damp)
+  expect hours.drying() == quarters.count(activity => activity is :usual_drying | :damp)
   expect hours.avoidable() == track_of(quarters).time_when(activity => activity.is_avoidable())
   expect hours.total() == quarters.size
 }

@@ -21,9 +21,9 @@ test "a book stays in its press until it's taken out, but leaves the rack once i
   job.begin_step(:ivy, :lying, as_it_happened)
   job.spend_quarter(:handwork, :fair)
   job.finish_handwork(1)
-  job.spend_quarter(:drying, :fair)
+  job.spend_quarter(:usual_drying, :fair)
   expect job.begin_emptying(:ivy) fails Impossible.wrong_stage
-  job.spend_quarter(:drying, :fair)
+  job.spend_quarter(:usual_drying, :fair)
   job.spend_quarter(:no_binder, :fair)
   expect job.press() == :lying and job.dry_since() == 3
 
@@ -36,7 +36,7 @@ test "a book stays in its press until it's taken out, but leaves the rack once i
   job.begin_step(:tomas, none, as_it_happened)
   for _ in 0..6 { job.spend_quarter(:handwork, :fair) }
   job.finish_handwork(11)
-  job.spend_quarter(:drying, :fair)
+  job.spend_quarter(:usual_drying, :fair)
   expect job.left_at() == 12 and job.lateness(50) == 2 and job.stay(50) == 12
   expect job.hours() == Hours { handwork: 8, usual_drying: 3, no_binder: 1 }
 }

@@ -15,7 +15,7 @@ pub fn of_press(loads: Track<Load?>) -> List<Bar> {
   loads.spans.filter_map(span => {
     load = try span.state
     state = match load.activity {
-      :drying => "drying"
+      :usual_drying => "drying"
       :damp => "still drying, in the time added by the damp"
       :dry_book => "dry, but not taken out"
       :shut => "half in, and left until opening"

@@ -70,7 +70,7 @@ test "a press's forecast changes as the air turns, and not before, and its gauge
   scrub(tab, 2, 13, minutes: 45)
   expect tab.texts(css(".nipping strong")) == ["Just dry"]
   choose_in_timeline(tab, "Atlas")
-  expect tab.texts(css(".part.is-drying dd, .part.is-damp dd")) == ["4 h", "¾ h"]
+  expect tab.texts(css(".part.is-usual_drying dd, .part.is-damp dd")) == ["4 h", "¾ h"]
 }
 
 test "a press that's being loaded gives its time in fair air, before, during and after the damp" {

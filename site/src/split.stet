@@ -21,7 +21,7 @@ pub view Account(counted: Hours, stay: Quarters, stay_label: Str) {
   <dl class="account">
     <Line label="Handwork" amount={shown.handwork} stay={stay} class="head keyed is-handwork"/>
     <Line label="Drying" amount={shown.drying()} stay={stay} class="head"/>
-    <Part shown={shown} activity={:drying} stay={stay}/>
+    <Part shown={shown} activity={:usual_drying} stay={stay}/>
     <Part shown={shown} activity={:damp} stay={stay}/>
     <Line label="Delay" amount={shown.delay()} stay={stay} class="head"/>
     <Part shown={shown} activity={:dry_book} stay={stay}/>

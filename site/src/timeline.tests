@@ -6,7 +6,7 @@ with test_tabs
 test "each lane has what its job, press or binder has done so far" {
   tab = open_at(2, 15)
   tips = [
-    "{lane_of("Lichen Thesis")} .is-drying",
+    "{lane_of("Lichen Thesis")} .is-usual_drying",
     "{lane_of("Harbour Logs")} .is-no_binder",
     ".lane-lying .is-dry_book",
     ".lane-tomas .bar:nth-child(2)",
@@ -52,7 +52,7 @@ test "a press's lane follows a book from going in to coming out" {
   expect tab.count(css(bars)) == 4
   for (fill, tip) in [
     ("handwork", "going in · 3 h from Mon 9, 14:00"),
-    ("drying", "drying · 22 h from Mon 9, 17:00"),
+    ("usual_drying", "drying · 22 h from Mon 9, 17:00"),
     ("damp", "still drying, in the time added by the damp · 22 h from Tue 10, 15:00"),
     ("dry_book", "dry, but not taken out · ¼ h from Wed 11, 13:00"),
   ] {

@@ -8,7 +8,7 @@ import ./shop { Shop }
 import ./track { Track }
 import ./waiting
 
-// `activity` is handwork while the book goes in, then drying or damp, and then dry_book.
+// `activity` is handwork while the book goes in, then usual_drying or damp, and then dry_book.
 pub data Load { title: Text, activity: Activity }
 
 pub type Shift = home | free | busy(Work, title: Text)

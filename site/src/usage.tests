@@ -8,7 +8,7 @@ test "a press is loaded, dries its book and then holds it until it's emptied" {
   expect used.of_press(:lying).spans
       .map(span => (span.state?.title else "", span.state?.activity else :shut, span.length()))
     == [
-      ("Atlas", :handwork, 4), ("Atlas", :drying, 8), ("Atlas", :dry_book, 88),
+      ("Atlas", :handwork, 4), ("Atlas", :usual_drying, 8), ("Atlas", :dry_book, 88),
       ("Bible", :handwork, 4),
     ]
   expect used.of_press(:nipping).time_when(load => load is none) == 26 * 4

@@ -39,13 +39,13 @@ pub fn activity(subject: Job, jobs: [Job], now: Time) -> Activity? {
     == (not calendar.is_open(now) and subject.stage is not :drying(_, _) | :gone(_))
 
   // Nobody is blamed for wet paste or for the night, and no lost time is passed off as drying.
-  claim (result is some(:drying | :damp)) == (subject.stage is :drying(_, _))
+  claim (result is some(:usual_drying | :damp)) == (subject.stage is :drying(_, _))
   claim (result is some(heading) and heading.is_avoidable())
     == (calendar.is_open(now) and subject.stage is :ready | :dry(_, _))
 
   match subject.stage {
     :gone(_) => none
-    :drying(paste, _) => if paste.is_stretched() { :damp } else { :drying }
+    :drying(paste, _) => if paste.is_stretched() { :damp } else { :usual_drying }
     _ if not calendar.is_open(now) => :shut
     :in_hand(_, _) | :coming_out(_, _, _) => :handwork
     :dry(_, _) => :no_binder

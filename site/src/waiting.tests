@@ -8,7 +8,7 @@ fn pressed(number: Int, press: Press, is_dry: Bool) -> Job {
   var book = Job(ticket(number, [casing_in(1)]), 0)
   book.begin_step(:tomas, press, as_it_happened)
   book.finish_handwork(0)
-  if is_dry { book.spend_quarter(:drying, :fair) }
+  if is_dry { book.spend_quarter(:usual_drying, :fair) }
   book
 }
 
@@ -24,7 +24,7 @@ test "a wait is put down to a press only if every press that would do is full" {
 }
 
 test "a wet book dries by night, and a dry one waits for a binder by day" {
-  expect activity(pressed(1, :nipping, false), [], night) == :drying
+  expect activity(pressed(1, :nipping, false), [], night) == :usual_drying
   expect activity(pressed(1, :nipping, true), [], night) == :shut
   expect activity(pressed(1, :nipping, true), [], noon) == :no_binder
 }

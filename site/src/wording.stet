@@ -7,13 +7,13 @@ import ./job { Job, Work }
 import ./shares { Unit }
 
 pub table heading(activity: Activity) -> Str {
-  :handwork   => "Handwork"
-  :drying     => "Usual drying"
-  :damp       => "Added by the damp"
-  :dry_book   => "No press: dry book in it"
-  :full_press => "No press: in proper use"
-  :no_binder  => "Waiting for a binder"
-  :shut       => "Shop shut"
+  :handwork     => "Handwork"
+  :usual_drying => "Usual drying"
+  :damp         => "Added by the damp"
+  :dry_book     => "No press: dry book in it"
+  :full_press   => "No press: in proper use"
+  :no_binder    => "Waiting for a binder"
+  :shut         => "Shop shut"
 }
 
 // `amount` is already in this unit.

@@ -43,7 +43,7 @@ test "each job's sheet has the second opinion's account, hold-ups and blockers" 
   stay = List.filled_by(calendar.end, time => opinion.expected_activity(order, time))
   lines: List<(Activity, Str)> = [
     (:handwork, "Handwork"),
-    (:drying, "Usual drying"),
+    (:usual_drying, "Usual drying"),
     (:damp, "Added by the damp"),
     (:dry_book, "No press: dry book in it"),
     (:full_press, "No press: in proper use"),

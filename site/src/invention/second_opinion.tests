@@ -120,7 +120,7 @@ internal fn Opinion.expected_activity(self, order: orders.Order, time: Time) -> 
   step = try order.steps.get(own.count(spell => spell.over <= time))
   if time < order.arrives { return none }
   if own.first_where(spell => spell.pasted <= time < spell.dry) is some(wet) {
-    return if time < wet.pasted + wet.usual { :drying } else { :damp }
+    return if time < wet.pasted + wet.usual { :usual_drying } else { :damp }
   }
 
   if not is_working_hour(time) { return :shut }
@@ -235,7 +235,7 @@ internal fn Opinion.expected_waits(self, order: orders.Order) -> List<Wait> {
 internal fn Opinion.expected_since(self, order: orders.Order, wait: Wait) -> Time {
   var since = wait.from
   for time in reverse order.arrives..wait.from {
-    if @expected_activity(order, time) is some(:handwork | :drying | :damp) { break }
+    if @expected_activity(order, time) is some(:handwork | :usual_drying | :damp) { break }
     if is_working_hour(time) { since = time }
   }
 
