@@ -5,7 +5,7 @@ import extra/data_table
 import ./calendar { Quarters, Time, time_text }
 import ./choice
 import ./craft { JobNumber }
-import ./differences { Line, Pair, Verdict }
+import ./differences { Compared, Measure, Pair, Verdict }
 import ./shop { Shop }
 import ./wording
 
@@ -15,16 +15,12 @@ pub view Comparison(actual: Shop, changed: Shop) {
       "What happened and the changed shop are both counted up to {time_text(changed.now)}. "
       "It’s one fortnight, so a small change can reshuffle the queue either way."
     </p>
-    <Figures
-      label="The shop, beside what happened"
-      lines={differences.of_shop(actual, changed)}
-      stay_label="All jobs’ stays so far"
-    />
+    <Figures label="The shop, beside what happened" rows={differences.of_shop(actual, changed)}/>
     <Verdicts pairs={changed.jobs.map(each => differences.pair(actual, each))} now={changed.now}/>
   </div>
 }
 
-pub view Figures(label: Str, lines: List<Line>, stay_label: Str) {
+pub view Figures(label: Str, rows: List<Compared>) {
   // The lines keep the account's order, since its subtotals make sense in no other.
   live columns = [
     data_table.column("name", "Line", cell_class: "wrap", has_data: false),
@@ -32,27 +28,27 @@ pub view Figures(label: Str, lines: List<Line>, stay_label: Str) {
     data_table.column("changed", "Changed shop", sortable: false),
     data_table.column("difference", "Difference", numeric: true, has_data: false),
   ]
-  live table = data_table.table(lines, line => wording.measure(line.measure, stay_label), @columns)
+  live table = data_table.table(rows, row => wording.measure(row.measure), @columns)
 
   <data_table.Table table={@table} label={label} cards={false} class="figures">
-    view cell(line, field) {
+    view cell(row, field) {
       match field {
-        "name" => <Name line={line} stay_label={stay_label}/>
-        "actual" => "{wording.figure(line.measure, line.actual)}"
-        "changed" => "{wording.figure(line.measure, line.changed)}"
-        else => <span class.muted={line.difference() == 0}>{wording.difference(line)}</span>
+        "name" => <Name measure={row.measure}/>
+        "actual" => "{wording.figure(row.measure, row.actual)}"
+        "changed" => "{wording.figure(row.measure, row.changed)}"
+        else => <span class.muted={row.difference() == 0}>{wording.difference(row)}</span>
       }
     }
   </data_table.Table>
 }
 
-view Name(line: Line, stay_label: Str) {
-  name = wording.measure(line.measure, stay_label)
+view Name(measure: Measure) {
+  name = wording.measure(measure)
 
-  match line.measure {
-    :spent_on(:handwork) => <strong class="keyed is-handwork">{name}</strong>
-    :spent_on(activity) => <span class="keyed is-{activity.name}">{name}</span>
-    :avoidable => <em>{name}</em>
+  match measure {
+    :line(:spent_on(:handwork)) => <strong class="keyed is-handwork">{name}</strong>
+    :line(:spent_on(activity)) => <span class="keyed is-{activity.name}">{name}</span>
+    :line(:avoidable) => <em>{name}</em>
     else => <strong>{name}</strong>
   }
 }

@@ -1,8 +1,9 @@
 // How a changed shop differs from what happened. Both are given at one moment, and nothing here can
 // see past it.
 import fields
+import ./accounts { Foot, Line }
 import ./calendar { Quarters, Time }
-import ./hours { Activity, Hours }
+import ./hours { Hours }
 import ./job { Job }
 import ./shop { Shop }
 
@@ -67,52 +68,52 @@ pub fn Pair.verdict(self, now: Time) -> Verdict {
   verdict(@actual.left_at(), @changed.left_at(), now)
 }
 
-pub type Measure =
-  | jobs_out
-  | jobs_late
-  | hours_late
-  | spent_on(Activity)
-  | drying
-  | avoidable
-  | delay
-  | stay
+pub type Measure = jobs_out | jobs_late | hours_late | line(Line)
 
-pub data Line { measure: Measure, actual: Int, changed: Int }
+// One measure, in both shops.
+pub data Compared { measure: Measure, actual: Int, changed: Int }
 
-pub Line is fields.Fields
+pub Compared is fields.Fields
 
-pub fn Line.difference(self) -> Int { @changed - @actual }
+pub fn Compared.difference(self) -> Int { @changed - @actual }
 
-pub fn of_shop(actual: Shop, changed: Shop) -> List<Line> {
+pub fn of_shop(actual: Shop, changed: Shop) -> List<Compared> {
   require actual.now == changed.now
 
-  outcomes: List<Line> = [
-    Line { measure: :jobs_out, actual: jobs_out(actual), changed: jobs_out(changed) },
-    Line {
+  outcomes: List<Compared> = [
+    Compared { measure: :jobs_out, actual: jobs_out(actual), changed: jobs_out(changed) },
+    Compared {
       measure: :jobs_late,
       actual: actual.late_jobs().size,
       changed: changed.late_jobs().size,
     },
-    Line { measure: :hours_late, actual: hours_late(actual), changed: hours_late(changed) },
+    Compared { measure: :hours_late, actual: hours_late(actual), changed: hours_late(changed) },
   ]
-  outcomes + of_accounts(actual.hours(), changed.hours())
+  outcomes + of_accounts(actual.hours(), changed.hours(), :all_jobs_stays)
 }
 
-pub fn Pair.lines(self) -> List<Line> { of_accounts(@actual.hours(), @changed.hours()) }
+pub fn Pair.compared(self) -> List<Compared> {
+  has_left_both = @actual.left_at() is not none and @changed.left_at() is not none
+  of_accounts(
+    @actual.hours(),
+    @changed.hours(),
+    if has_left_both { :whole_stay } else { :stay_so_far },
+  )
+}
 
 // The lines on the sheet of a job that has left both shops explain all of its verdict.
 pub proof fn differences_add_up_to_the_verdict(actual: Shop, changed: Shop, both: Pair) {
   require actual.jobs.has(both.actual) and changed.jobs.has(both.changed)
   require both.actual.arrived_at() == both.changed.arrived_at()
-  claim if both.verdict(changed.now) is :gained(gain) { differ_by(both.lines(), -gain) }
+  claim if both.verdict(changed.now) is :gained(gain) { differ_by(both.compared(), -gain) }
 }
 
 // The headings' differences add up to this amount, and so does the total at the foot.
-spec fn differ_by(lines: [Line], amount: Int) -> Bool {
-  lines.sum(line => if line.measure is :spent_on(_) { line.changed - line.actual } else { 0 })
+spec fn differ_by(rows: [Compared], amount: Int) -> Bool {
+  rows.sum(row => if row.measure is :line(:spent_on(_)) { row.changed - row.actual } else { 0 })
       == amount
-    and lines.last() is some(total)
-    and total.measure == :stay
+    and rows.last() is some(total)
+    and total.measure is :line(:foot(_))
     and total.changed - total.actual == amount
 }
 
@@ -120,29 +121,12 @@ fn jobs_out(bindery: Shop) -> Int { bindery.jobs.count(each => each.left_at() is
 
 fn hours_late(bindery: Shop) -> Quarters { bindery.jobs.sum(each => each.lateness(bindery.now)) }
 
-// These are in the order of the account.
-fn of_accounts(actual: Hours, changed: Hours) -> List<Line> {
+fn of_accounts(actual: Hours, changed: Hours, foot: Foot) -> List<Compared> {
   claim differ_by(result, changed.total() - actual.total())
 
-  [
-    spent_on(:handwork, actual, changed),
-    Line { measure: :drying, actual: actual.drying(), changed: changed.drying() },
-    spent_on(:usual_drying, actual, changed),
-    spent_on(:damp, actual, changed),
-    Line { measure: :delay, actual: actual.delay(), changed: changed.delay() },
-    spent_on(:dry_book, actual, changed),
-    spent_on(:full_press, actual, changed),
-    spent_on(:no_binder, actual, changed),
-    Line { measure: :avoidable, actual: actual.avoidable(), changed: changed.avoidable() },
-    spent_on(:shut, actual, changed),
-    Line { measure: :stay, actual: actual.total(), changed: changed.total() },
-  ]
-}
-
-fn spent_on(activity: Activity, actual: Hours, changed: Hours) -> Line {
-  Line {
-    measure: :spent_on(activity),
-    actual: actual.spent_on(activity),
-    changed: changed.spent_on(activity),
-  }
+  accounts.lines(foot).map(line => Compared {
+    measure: :line(line),
+    actual: line.part_of(actual),
+    changed: line.part_of(changed),
+  })
 }

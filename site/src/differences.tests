@@ -25,10 +25,10 @@ test "in every combination, a change alters only the waiting" {
   for subject in changed.jobs {
     both = pair(actual, subject)
     :gained(gain) = both.verdict(calendar.end) else continue
-    work = both.lines().filter(line => line.measure is :spent_on(:handwork | :usual_drying))
-    headings = both.lines().filter(line => line.measure is :spent_on(_))
-    expect work.map(line => line.difference()) == [0, 0]
-    expect headings.sum(line => line.difference()) == -gain
+    work = both.compared().filter(row => row.measure is :line(:spent_on(:handwork | :usual_drying)))
+    headings = both.compared().filter(row => row.measure is :line(:spent_on(_)))
+    expect work.map(row => row.difference()) == [0, 0]
+    expect headings.sum(row => row.difference()) == -gain
     compared += 1
   }
 

@@ -1,5 +1,6 @@
 // One job as it stands at this moment: what's in its way, its hours, and its hold-ups so far.
 import icons { Icon }
+import ./accounts
 import ./calendar { Time, hours_text, time_text }
 import ./choice { Choice }
 import ./comparison { Figures, VerdictMark }
@@ -9,7 +10,7 @@ import ./job { Job }
 import ./playhead
 import ./replay { Snapshot }
 import ./shop { Shop }
-import ./split { Account }
+import ./split { Statement }
 import ./wording
 
 pub view JobSheet(chosen: Choice, snapshot: Snapshot, actual: Shop?) {
@@ -76,11 +77,7 @@ view Story(subject: Job, worst: HoldUp?, snapshot: Snapshot, actual: Shop?) {
   }
 
   <h4>"Its hours up to {time_text(subject.left_at() else now)}"</h4>
-  <Account
-    counted={subject.hours()}
-    stay={subject.stay(now)}
-    stay_label={if subject.left_at() is none { "Stay so far" } else { "Whole stay" }}
-  />
+  <Statement account={accounts.of_job(subject, now)}/>
   if actual is some(other) {
     <Beside both={differences.pair(other, subject)} now={now}/>
   }
@@ -88,15 +85,11 @@ view Story(subject: Job, worst: HoldUp?, snapshot: Snapshot, actual: Shop?) {
 }
 
 view Beside(both: Pair, now: Time) {
-  verdict = both.verdict(now)
-
   <div class="beside">
-    <div class="heading"><h4>"Beside what happened"</h4><VerdictMark verdict={verdict}/></div>
-    <Figures
-      label="This job, beside what happened"
-      lines={both.lines()}
-      stay_label={if verdict is :gained(_) { "Whole stay" } else { "Stay so far" }}
-    />
+    <div class="heading">
+      <h4>"Beside what happened"</h4><VerdictMark verdict={both.verdict(now)}/>
+    </div>
+    <Figures label="This job, beside what happened" rows={both.compared()}/>
   </div>
 }
 

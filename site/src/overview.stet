@@ -1,11 +1,12 @@
 // The whole shop's hours so far.
+import ./accounts
 import ./calendar { hours_text }
 import ./replay { Snapshot }
-import ./split { Account }
+import ./split { Statement }
 
 pub view Overview(snapshot: Snapshot) {
-  bindery = snapshot.shop
-  counted = bindery.hours()
+  account = accounts.of_shop(snapshot.shop)
+  counted = account.counted
 
   <section class="shop-hours">
     <h2>"Where the hours have gone"</h2>
@@ -17,10 +18,6 @@ pub view Overview(snapshot: Snapshot) {
       ". Waiting for a press or a binder has cost "
       <strong class="late">{hours_text(counted.avoidable())}</strong> " of working time."
     </p>
-    <Account
-      counted={counted}
-      stay={bindery.jobs.sum(each => each.stay(bindery.now))}
-      stay_label="All jobs’ stays so far"
-    />
+    <Statement account={account}/>
   </section>
 }

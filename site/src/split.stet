@@ -1,5 +1,5 @@
 // Hours split among handwork, drying and delay, as a bar and as an account that adds up.
-import ./calendar { Quarters }
+import ./accounts { Account, Line }
 import ./hours { Activity, Hours }
 import ./units
 import ./wording
@@ -13,35 +13,29 @@ pub view SplitBar(counted: Hours) {
   </span>
 }
 
-// `stay` comes from the clock, and not from adding up the lines above it.
-pub view Account(counted: Hours, stay: Quarters, stay_label: Str) {
-  shown = units.chosen.amounts(counted)
+pub view Statement(account: Account) {
+  shown = units.chosen.amounts(account.counted)
 
-  <SplitBar counted={counted}/>
+  <SplitBar counted={account.counted}/>
   <dl class="account">
-    <Line label="Handwork" amount={shown.handwork} stay={stay} class="head keyed is-handwork"/>
-    <Line label="Drying" amount={shown.drying()} stay={stay} class="head"/>
-    <Part shown={shown} activity={:usual_drying} stay={stay}/>
-    <Part shown={shown} activity={:damp} stay={stay}/>
-    <Line label="Delay" amount={shown.delay()} stay={stay} class="head"/>
-    <Part shown={shown} activity={:dry_book} stay={stay}/>
-    <Part shown={shown} activity={:full_press} stay={stay}/>
-    <Part shown={shown} activity={:no_binder} stay={stay}/>
-    <Line label="avoidable" amount={shown.avoidable()} stay={stay} class="brace late"/>
-    <Part shown={shown} activity={:shut} stay={stay}/>
-    <div class="total"><dt>{stay_label}</dt><dd>{wording.whole_stay(units.chosen, stay)}</dd></div>
+    for i, line in accounts.lines(account.foot) key i {
+      figure = if line is :foot(_) {
+        wording.whole_stay(units.chosen, account.stay)
+      } else {
+        wording.part_of_stay(line.part_of(shown), units.chosen, account.stay)
+      }
+
+      match line {
+        :spent_on(:handwork) => <Row line={line} figure={figure} class="head keyed is-handwork"/>
+        :spent_on(part) => <Row line={line} figure={figure} class="part keyed is-{part.name}"/>
+        :drying | :delay => <Row line={line} figure={figure} class="head"/>
+        :avoidable => <Row line={line} figure={figure} class="brace late"/>
+        :foot(_) => <Row line={line} figure={figure} class="total"/>
+      }
+    }
   </dl>
 }
 
-view Part(shown: Hours, activity: Activity, stay: Quarters) {
-  <Line
-    label={wording.heading(activity)}
-    amount={shown.spent_on(activity)}
-    stay={stay}
-    class="part keyed is-{activity.name}"
-  />
-}
-
-view Line(label: Str, amount: Int, stay: Quarters, ...div) {
-  <div ...><dt>{label}</dt><dd>{wording.part_of_stay(amount, units.chosen, stay)}</dd></div>
+view Row(line: Line, figure: Str, ...div) {
+  <div ...><dt>{wording.label(line)}</dt><dd>{figure}</dd></div>
 }

@@ -1,6 +1,7 @@
 // How the page puts things into words.
+import ./accounts { Line }
 import ./calendar { Quarters, Time, hours_text, time_text }
-import ./differences { Line, Measure, Verdict }
+import ./differences { Compared, Measure, Verdict }
 import ./hold_ups { Blocker }
 import ./hours { Activity, Hours }
 import ./job { Job, Work }
@@ -14,6 +15,16 @@ pub table heading(activity: Activity) -> Str {
   :full_press   => "No press: in proper use"
   :no_binder    => "Waiting for a binder"
   :shut         => "Shop shut"
+}
+
+pub table label(line: Line) -> Str {
+  :spent_on(activity)    => heading(activity)
+  :drying                => "Drying"
+  :avoidable             => "avoidable"
+  :delay                 => "Delay"
+  :foot(:stay_so_far)    => "Stay so far"
+  :foot(:whole_stay)     => "Whole stay"
+  :foot(:all_jobs_stays) => "All jobs’ stays so far"
 }
 
 // `amount` is already in this unit.
@@ -88,28 +99,24 @@ pub fn verdict(found: Verdict) -> Text {
   }
 }
 
-pub fn measure(counted: Measure, stay_label: Str) -> Text {
-  match counted {
-    :jobs_out => "Jobs out"
-    :jobs_late => "Jobs late"
-    :hours_late => "Hours late in all"
-    :spent_on(activity) => heading(activity)
-    :drying => "Drying"
-    :avoidable => "Avoidable in all"
-    :delay => "Delay"
-    :stay => stay_label
-  }
+// The comparison has no brace to show that the avoidable line is a subtotal, so its label says so.
+pub table measure(counted: Measure) -> Str {
+  :jobs_out         => "Jobs out"
+  :jobs_late        => "Jobs late"
+  :hours_late       => "Hours late in all"
+  :line(:avoidable) => "Avoidable in all"
+  :line(line)       => label(line)
 }
 
 pub fn figure(counted: Measure, amount: Int) -> Text {
   if is_in_jobs(counted) { "{amount}" } else { hours_text(amount) }
 }
 
-pub fn difference(line: Line) -> Text {
-  if line.difference() == 0 { return "unchanged" }
-  amount = figure(line.measure, line.difference().abs())
-  if line.difference() > 0 { return "{amount} more" }
-  if is_in_jobs(line.measure) { "{amount} fewer" } else { "{amount} less" }
+pub fn difference(row: Compared) -> Text {
+  if row.difference() == 0 { return "unchanged" }
+  amount = figure(row.measure, row.difference().abs())
+  if row.difference() > 0 { return "{amount} more" }
+  if is_in_jobs(row.measure) { "{amount} fewer" } else { "{amount} less" }
 }
 
 fn is_in_jobs(counted: Measure) -> Bool { counted is :jobs_out | :jobs_late }
