@@ -1,7 +1,7 @@
 // The shape of an account. A job's sheet, the shop's overview and the comparison all get their
 // lines from here, and their labels from wording.stet.
 import ./calendar { Quarters, Time }
-import ./hours { Activity, Hours }
+import ./hours { Activity, Hours, Split }
 import ./job { Job }
 import ./shop { Shop }
 
@@ -26,13 +26,13 @@ pub fn lines(foot: Foot) -> List<Line> {
   ]
 }
 
-pub fn Line.part_of(self, counted: Hours) -> Quarters {
+pub fn Line.part_of<T: Number>(self, split: Split<T>) -> T {
   match self {
-    :spent_on(activity) => counted.spent_on(activity)
-    :drying => counted.drying()
-    :avoidable => counted.avoidable()
-    :delay => counted.delay()
-    :foot(_) => counted.total()
+    :spent_on(activity) => split.spent_on(activity)
+    :drying => split.drying()
+    :avoidable => split.avoidable()
+    :delay => split.delay()
+    :foot(_) => split.total()
   }
 }
 

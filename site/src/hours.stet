@@ -13,25 +13,28 @@ pub type Activity =
 
 pub fn Activity.is_avoidable(self) -> Bool { self is :dry_book | :full_press | :no_binder }
 
-pub data Hours {
-  handwork: Quarters = 0,
-  usual_drying: Quarters = 0,
-  damp: Quarters = 0,
-  dry_book: Quarters = 0,
-  full_press: Quarters = 0,
-  no_binder: Quarters = 0,
-  shut: Quarters = 0,
+// A stay, split among the headings. T is the unit, so hours and shares can't be mixed up.
+pub data Split<T: Number> {
+  handwork: T = 0,
+  usual_drying: T = 0,
+  damp: T = 0,
+  dry_book: T = 0,
+  full_press: T = 0,
+  no_binder: T = 0,
+  shut: T = 0,
 }
 
-pub fn Hours.drying(self) -> Quarters { @usual_drying + @damp }
+pub type Hours = Split<Quarters>
 
-pub fn Hours.avoidable(self) -> Quarters { @dry_book + @full_press + @no_binder }
+pub fn Split.drying(self) -> T { @usual_drying + @damp }
 
-pub fn Hours.delay(self) -> Quarters { @avoidable() + @shut }
+pub fn Split.avoidable(self) -> T { @dry_book + @full_press + @no_binder }
 
-pub fn Hours.total(self) -> Quarters { @handwork + @drying() + @delay() }
+pub fn Split.delay(self) -> T { @avoidable() + @shut }
 
-pub fn Hours.spent_on(self, activity: Activity) -> edit Quarters {
+pub fn Split.total(self) -> T { @handwork + @drying() + @delay() }
+
+pub fn Split.spent_on(self, activity: Activity) -> edit T {
   match activity {
     :handwork => @handwork
     :usual_drying => @usual_drying
@@ -52,15 +55,16 @@ pub proof fn subtotals_have_their_own_lines(counted: Hours) {
   claim counted.delay() == counted.avoidable() + counted.spent_on(:shut)
 }
 
-pub fn Hours.add(edit self, track: Track<Activity>) {
-  claim @total() == old @total() + track.until - track.from
+pub fn add(edit counted: Hours, track: Track<Activity>) {
+  claim counted.total() == old counted.total() + track.until - track.from
   claim every heading: Activity {
-    @spent_on(heading) == old @spent_on(heading) + track.time_in(heading)
+    counted.spent_on(heading) == old counted.spent_on(heading) + track.time_in(heading)
   }
 
   for i, span in track.spans {
-    invariant @total() == old @total() + track.spans[..i].sum(each => each.until - each.from)
+    invariant counted.total()
+      == old counted.total() + track.spans[..i].sum(each => each.until - each.from)
 
-    @spent_on(span.state) += span.length()
+    counted.spent_on(span.state) += span.length()
   }
 }

@@ -10,13 +10,13 @@ test "quarters that are alike join into one span" {
 }
 
 test "every quarter is counted under its own heading" (quarters: List<Activity>) {
-  var hours = Hours {}
-  hours.add(track_of(quarters))
+  var counted = Hours {}
+  add(edit counted, track_of(quarters))
   for activity in Activity.all {
-    expect hours.spent_on(activity) == quarters.count(other => other == activity)
+    expect counted.spent_on(activity) == quarters.count(other => other == activity)
   }
 
-  expect hours.drying() == quarters.count(activity => activity is :usual_drying | :damp)
-  expect hours.avoidable() == track_of(quarters).time_when(activity => activity.is_avoidable())
-  expect hours.total() == quarters.size
+  expect counted.drying() == quarters.count(activity => activity is :usual_drying | :damp)
+  expect counted.avoidable() == track_of(quarters).time_when(activity => activity.is_avoidable())
+  expect counted.total() == quarters.size
 }

@@ -95,7 +95,7 @@ pub fn Job.hours(self) -> Hours {
   claim every heading: Activity { result.spent_on(heading) == @history.time_in(heading) }
 
   var counted = Hours {}
-  counted.add(@history)
+  hours.add(edit counted, @history)
   counted
 }
 

@@ -1,8 +1,10 @@
 // The jobs that are late so far, with the most overdue first.
 import icons { Icon }
+import ./accounts
 import ./calendar { Time }
 import ./choice
 import ./job { Job }
+import ./readings
 import ./shop { Shop }
 import ./split { SplitBar }
 import ./units
@@ -25,12 +27,12 @@ pub view LateJobs(bindery: Shop) {
 }
 
 view LateJob(subject: Job, now: Time) {
-  counted = subject.hours()
+  account = accounts.of_job(subject, now)
 
   <button class="plain late-job" on.click={choice.choose(subject.ticket.number)}>
     <cite>{subject.ticket.title}</cite>
     <span class="late">{wording.standing(subject, now)} <Icon name={icons.chevron_right}/></span>
-    <span class="whole"><SplitBar counted={counted}/></span>
-    <small class="whole muted">{wording.summary(counted, units.chosen, subject.stay(now))}</small>
+    <span class="whole"><SplitBar counted={account.counted}/></span>
+    <small class="whole muted">{wording.summary(readings.of(account, units.chosen))}</small>
   </button>
 }

@@ -4,13 +4,15 @@ fn account(lines: [u8]) -> Hours {
   counted
 }
 
-fn lines_of(counted: Hours) -> List<Int> { Activity.all.map(heading => counted.spent_on(heading)) }
-
-fn figures_of(counted: Hours) -> List<Int> {
-  lines_of(counted) + [counted.drying(), counted.avoidable(), counted.delay()]
+fn lines_of<T: Number>(split: Split<T>) -> List<T> {
+  Activity.all.map(heading => split.spent_on(heading))
 }
 
-fn shares_of(lines: [u8]) -> List<Int> { lines_of(of(account(lines))) }
+fn figures_of<T: Number>(split: Split<T>) -> List<T> {
+  lines_of(split) + [split.drying(), split.avoidable(), split.delay()]
+}
+
+fn shares_of(lines: [u8]) -> List<Percent> { lines_of(of(account(lines))) }
 
 test "no stay has no shares, and a single quarter has them all" {
   expect shares_of([0, 0, 0, 0, 0, 0, 0]) == [0, 0, 0, 0, 0, 0, 0]
@@ -39,7 +41,7 @@ test "shares add up, are within a point, and are the nearest if those add up" (l
   stay = counted.total()
   if stay == 0 { return }
 
-  shown = figures_of(of(counted))
+  shown = figures_of(of(counted)).map(share => Int(share))
   expect of(counted).total() == 100
   for i, length in figures_of(counted) { expect (shown[i] * stay - 100 * length).abs() < stay }
 

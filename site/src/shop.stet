@@ -89,7 +89,7 @@ pub fn Shop.hours(self) -> Hours {
     invariant counted.total() == all_stays(@jobs[..i], @now)
     invariant every heading: Activity { counted.spent_on(heading) >= 0 }
 
-    counted.add(subject.history)
+    hours.add(edit counted, subject.history)
   }
 
   counted

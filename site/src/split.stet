@@ -1,6 +1,7 @@
 // Hours split among handwork, drying and delay, as a bar and as an account that adds up.
 import ./accounts { Account, Line }
 import ./hours { Activity, Hours }
+import ./readings { Amount }
 import ./units
 import ./wording
 
@@ -14,28 +15,23 @@ pub view SplitBar(counted: Hours) {
 }
 
 pub view Statement(account: Account) {
-  shown = units.chosen.amounts(account.counted)
+  reading = readings.of(account, units.chosen)
 
   <SplitBar counted={account.counted}/>
   <dl class="account">
     for i, line in accounts.lines(account.foot) key i {
-      figure = if line is :foot(_) {
-        wording.whole_stay(units.chosen, account.stay)
-      } else {
-        wording.part_of_stay(line.part_of(shown), units.chosen, account.stay)
-      }
-
+      amount = reading.on(line)
       match line {
-        :spent_on(:handwork) => <Row line={line} figure={figure} class="head keyed is-handwork"/>
-        :spent_on(part) => <Row line={line} figure={figure} class="part keyed is-{part.name}"/>
-        :drying | :delay => <Row line={line} figure={figure} class="head"/>
-        :avoidable => <Row line={line} figure={figure} class="brace late"/>
-        :foot(_) => <Row line={line} figure={figure} class="total"/>
+        :spent_on(:handwork) => <Row line={line} amount={amount} class="head keyed is-handwork"/>
+        :spent_on(part) => <Row line={line} amount={amount} class="part keyed is-{part.name}"/>
+        :drying | :delay => <Row line={line} amount={amount} class="head"/>
+        :avoidable => <Row line={line} amount={amount} class="brace late"/>
+        :foot(_) => <Row line={line} amount={amount} class="total"/>
       }
     }
   </dl>
 }
 
-view Row(line: Line, figure: Str, ...div) {
-  <div ...><dt>{wording.label(line)}</dt><dd>{figure}</dd></div>
+view Row(line: Line, amount: Amount, ...div) {
+  <div ...><dt>{wording.label(line)}</dt><dd>{wording.amount(amount)}</dd></div>
 }

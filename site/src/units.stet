@@ -1,6 +1,6 @@
 // Whether the accounts are in hours or in shares. It's only a way of reading them, so the playhead
 // knows nothing of it.
-import ./shares { Unit }
+import ./readings { Unit }
 
 pub var chosen = Unit.hours
 

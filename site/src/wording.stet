@@ -1,11 +1,11 @@
 // How the page puts things into words.
 import ./accounts { Line }
-import ./calendar { Quarters, Time, hours_text, time_text }
+import ./calendar { Time, hours_text, time_text }
 import ./differences { Compared, Measure, Verdict }
 import ./hold_ups { Blocker }
-import ./hours { Activity, Hours }
+import ./hours { Activity }
 import ./job { Job, Work }
-import ./shares { Unit }
+import ./readings { Amount, Reading }
 
 pub table heading(activity: Activity) -> Str {
   :handwork     => "Handwork"
@@ -27,25 +27,20 @@ pub table label(line: Line) -> Str {
   :foot(:all_jobs_stays) => "All jobs’ stays so far"
 }
 
-// `amount` is already in this unit.
-pub fn part_of_stay(amount: Int, unit: Unit, stay: Quarters) -> Text {
-  match unit {
-    :hours => hours_text(amount)
-    :shares if stay == 0 => "–"
-    :shares => "{amount}%"
+pub fn amount(shown: Amount) -> Text {
+  match shown {
+    :hours(length) => hours_text(length)
+    :share(points) => "{points}%"
+    :no_share => "–"
+    :all_of(stay) => "100% of {hours_text(stay)}"
   }
 }
 
-pub fn whole_stay(unit: Unit, stay: Quarters) -> Text {
-  if unit == :shares and stay > 0 { "100% of {hours_text(stay)}" } else { hours_text(stay) }
-}
-
-pub fn summary(counted: Hours, unit: Unit, stay: Quarters) -> Text {
-  shown = unit.amounts(counted)
-  handwork = part_of_stay(shown.handwork, unit, stay)
-  drying = part_of_stay(shown.drying(), unit, stay)
-  delay = part_of_stay(shown.delay(), unit, stay)
-  avoidable = part_of_stay(shown.avoidable(), unit, stay)
+pub fn summary(reading: Reading) -> Text {
+  handwork = amount(reading.on(:spent_on(:handwork)))
+  drying = amount(reading.on(:drying))
+  delay = amount(reading.on(:delay))
+  avoidable = amount(reading.on(:avoidable))
   "{handwork} handwork · {drying} drying · {delay} delay ({avoidable} avoidable)"
 }
 
@@ -108,15 +103,15 @@ pub table measure(counted: Measure) -> Str {
   :line(line)       => label(line)
 }
 
-pub fn figure(counted: Measure, amount: Int) -> Text {
-  if is_in_jobs(counted) { "{amount}" } else { hours_text(amount) }
+pub fn figure(counted: Measure, number: Int) -> Text {
+  if is_in_jobs(counted) { "{number}" } else { hours_text(number) }
 }
 
 pub fn difference(row: Compared) -> Text {
   if row.difference() == 0 { return "unchanged" }
-  amount = figure(row.measure, row.difference().abs())
-  if row.difference() > 0 { return "{amount} more" }
-  if is_in_jobs(row.measure) { "{amount} fewer" } else { "{amount} less" }
+  gap = figure(row.measure, row.difference().abs())
+  if row.difference() > 0 { return "{gap} more" }
+  if is_in_jobs(row.measure) { "{gap} fewer" } else { "{gap} less" }
 }
 
 fn is_in_jobs(counted: Measure) -> Bool { counted is :jobs_out | :jobs_late }
