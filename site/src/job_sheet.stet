@@ -2,7 +2,7 @@
 import icons { Icon }
 import ./accounts
 import ./calendar { Time, hours_text, time_text }
-import ./choice { Choice }
+import ./choice { Bookmarks, Choice }
 import ./comparison { Figures, VerdictMark }
 import ./differences { Pair }
 import ./hold_ups { HoldUp }
@@ -32,12 +32,9 @@ pub view JobSheet(chosen: Choice, snapshot: Snapshot, actual: Shop?) {
       </button>
     </header>
     if snapshot.shop.find(chosen.number) is some(subject) {
-      worst = snapshot.worst_hold_up(subject)
       <Label subject={subject} now={snapshot.shop.now}/>
-      if chosen.jump is some(jump) {
-        <Bookmarks stuck_at={worst?.from else jump.last_stuck_at} chosen_at={jump.chosen_at}/>
-      }
-      <Story subject={subject} worst={worst} snapshot={snapshot} actual={actual}/>
+      if chosen.bookmarks is some(bookmarks) { <BookmarkButtons bookmarks={bookmarks}/> }
+      <Story subject={subject} snapshot={snapshot} actual={actual}/>
     } else {
       <p class="muted">"This job hasn’t come in yet."</p>
     }
@@ -56,20 +53,23 @@ view Label(subject: Job, now: Time) {
   </p>
 }
 
-view Bookmarks(stuck_at: Time, chosen_at: Time) {
+view BookmarkButtons(bookmarks: Bookmarks) {
+  chosen_at = bookmarks.chosen_at
+
   <div class="segmented bookmarks" role="group" aria-label="Go to">
-    <button aria-pressed={playhead.now == stuck_at} on.click={choice.go_to_stuck(stuck_at)}>
+    <button aria-pressed={choice.stuck_at == playhead.now} on.click={choice.go_to_stuck()}>
       "When it got stuck"
     </button>
-    <button aria-pressed={playhead.now == chosen_at} on.click={playhead.go_to(chosen_at)}>
+    <button aria-pressed={chosen_at == playhead.now} on.click={playhead.go_to(chosen_at)}>
       "When you chose it"
     </button>
   </div>
 }
 
-view Story(subject: Job, worst: HoldUp?, snapshot: Snapshot, actual: Shop?) {
+view Story(subject: Job, snapshot: Snapshot, actual: Shop?) {
   now = snapshot.shop.now
   all = snapshot.hold_ups_of(subject)
+  worst = snapshot.worst_hold_up(subject)
 
   if worst is some(hold_up) { <Obstacle lead="Got stuck" hold_up={hold_up} all={all}/> }
   if snapshot.current_hold_up(subject) is some(current) and worst != current {
