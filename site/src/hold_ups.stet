@@ -4,6 +4,7 @@ import ./calendar { Quarters, Time }
 import ./craft { Binder, JobNumber, Press }
 import ./hours { Activity }
 import ./job { Job, Work }
+import ./loads
 import ./paste { Air }
 import ./shop { Shop }
 import ./waiting
@@ -181,12 +182,10 @@ fn awaited_binder(bindery: Shop, binder: Binder) -> Blocker {
 }
 
 fn full_press(bindery: Shop, press: Press) -> Blocker? {
-  other = try waiting.in_press(bindery.jobs, press)
-  title = other.ticket.title
-  if other.dry_since() is some(since) { return :dry_book(press, title, since) }
-  if other.stage is :drying(_, _) {
-    :wet_book(press, title, bindery.air)
-  } else {
-    :loading(press, title)
+  load = try loads.in_press(bindery, press)
+  match load.state {
+    :loading(_, _, _) => :loading(press, load.title)
+    :drying(_) => :wet_book(press, load.title, bindery.air)
+    :dry(since, _) => :dry_book(press, load.title, since)
   }
 }

@@ -1,20 +1,22 @@
 // Line drawings of the presses. Each closes on its book once it has been loaded.
 import ./craft { Press }
-import ./shop { PressUse }
+import ./loads { Load, State }
 
-pub view PressDrawing(press: Press, use: PressUse) {
-  <svg
-    class="drawing holds-{use.name}"
-    class.closed={use is :drying | :dry}
-    viewBox="0 0 100 110"
-    aria-hidden="true"
-  >
+pub view PressDrawing(press: Press, load: Load?) {
+  <svg class="drawing {look_of(load?.state)}" viewBox="0 0 100 110" aria-hidden="true">
     match press {
       :lying => <LyingPress/>
       :nipping | :second_nipping => <NippingPress/>
       :standing => <StandingPress/>
     }
   </svg>
+}
+
+table look_of(state: State?) -> Literal {
+  none                    => "holds-empty"
+  some(:loading(_, _, _)) => "holds-loading"
+  some(:drying(_))        => "holds-drying closed"
+  some(:dry(_, _))        => "holds-dry closed"
 }
 
 // Seen from its end, on its tub. The book stands spine up between the cheeks.

@@ -1,10 +1,9 @@
 // What's in each press, and how much drying remains.
 import ./calendar { Time, hours_text, time_text }
 import ./craft { Binder, Press }
-import ./job { Job }
+import ./loads { State }
 import ./press_drawing { PressDrawing }
 import ./shop { Shop }
-import ./waiting
 
 pub view Presses(bindery: Shop) {
   <section>
@@ -16,16 +15,16 @@ pub view Presses(bindery: Shop) {
 }
 
 view PressCard(press: Press, bindery: Shop) {
-  use = bindery.use_of(press)
+  load = loads.in_press(bindery, press)
   queue = bindery.queue_for(press).map(each => each.ticket.title)
 
-  <article class="press {press.name}" class.dry={use == :dry}>
-    <PressDrawing press={press} use={use}/>
+  <article class="press {press.name}" class.dry={load?.state is some(:dry(_, _))}>
+    <PressDrawing press={press} load={load}/>
     <div>
       <h3>{press.title}</h3>
-      if waiting.in_press(bindery.jobs, press) is some(book) {
-        <p class="contents"><cite>{book.ticket.title}</cite></p>
-        <Progress book={book} bindery={bindery}/>
+      if load is some(book) {
+        <p class="contents"><cite>{book.title}</cite></p>
+        <Progress state={book.state} bindery={bindery}/>
       } else {
         <p class="contents muted">"Empty"</p>
       }
@@ -34,30 +33,36 @@ view PressCard(press: Press, bindery: Shop) {
   </article>
 }
 
-view Progress(book: Job, bindery: Shop) {
-  if book.stage is :drying(paste, _) {
-    left = paste.time_left(bindery.air)
-    <Gauge percent={paste.percent_dry()}/>
-    <p><strong>"{hours_text(left)} of drying left"</strong></p>
-    <p class="muted">"Dry {time_text(bindery.now + left)} if the air stays {bindery.air.name}"</p>
-  } else if book.dry_since() is some(since) {
-    <Gauge percent={100}/>
-    <p>
-      <strong>
-        if since == bindery.now { "Just dry" } else { "Dry for {hours_text(bindery.now - since)}" }
-      </strong>
-    </p>
-    <p class="muted">
-      if book.binder() is some(binder) {
-        {at_work(binder, "taking it out", bindery.now)}
-      } else {
-        "Nobody has taken it out"
-      }
-    </p>
-  } else if book.binder() is some(binder) {
-    <Gauge percent={0}/>
-    <p><strong>{at_work(binder, book.step().task.noun, bindery.now)}</strong></p>
-    <p class="muted">"Then {hours_text(book.step().drying)} to dry in fair air"</p>
+view Progress(state: State, bindery: Shop) {
+  now = bindery.now
+
+  match state {
+    :loading(binder, task, usual_drying) => {
+      <Gauge percent={0}/>
+      <p><strong>{at_work(binder, task.noun, now)}</strong></p>
+      <p class="muted">"Then {hours_text(usual_drying)} to dry in fair air"</p>
+    }
+    :drying(paste) => {
+      left = paste.time_left(bindery.air)
+      <Gauge percent={paste.percent_dry()}/>
+      <p><strong>"{hours_text(left)} of drying left"</strong></p>
+      <p class="muted">"Dry {time_text(now + left)} if the air stays {bindery.air.name}"</p>
+    }
+    :dry(since, emptier) => {
+      <Gauge percent={100}/>
+      <p>
+        <strong>
+          if since == now { "Just dry" } else { "Dry for {hours_text(now - since)}" }
+        </strong>
+      </p>
+      <p class="muted">
+        if emptier is some(binder) {
+          {at_work(binder, "taking it out", now)}
+        } else {
+          "Nobody has taken it out"
+        }
+      </p>
+    }
   }
 }
 

@@ -15,8 +15,6 @@ pub type Event =
   | finished(JobNumber)
   | air_turned(Air)
 
-pub type PressUse = empty | loading | drying | dry
-
 pub type Shop {
   pub readonly changes: Changes,
   pub readonly now: Time,
@@ -109,15 +107,6 @@ pub fn Shop.cause_of_delay(self, subject: Job) -> Activity? {
 
 pub fn Shop.presses(self) -> List<Press> {
   Press.all.filter(press => craft.has_press(@changes, press))
-}
-
-pub fn Shop.use_of(self, press: Press) -> PressUse {
-  book = waiting.in_press(@jobs, press) else return :empty
-  match book.stage {
-    :in_hand(_, _) => :loading
-    :drying(_, _) => :drying
-    else => :dry
-  }
 }
 
 // The jobs that have stalled for want of a press, and could use this one.

@@ -1,20 +1,23 @@
 // What each press and each binder has been used for, with the air and the number of jobs stuck.
 import ./calendar { Quarters }
 import ./craft { Binder, Press }
-import ./hours { Activity }
 import ./job { Work }
+import ./loads
 import ./paste { Air }
 import ./shop { Shop }
 import ./track { Track }
 import ./waiting
 
-// `activity` is handwork while the book goes in, then usual_drying or damp, and then dry_book.
-pub data Load { title: Text, activity: Activity }
+// A press's load, without the figures that change every quarter, so that quarters join into spans.
+pub data Pressing { title: Text, phase: Phase }
+
+pub type Phase = going_in | left_half_in | usual_drying | added_drying | dry
 
 pub type Shift = home | free | busy(Work, title: Text)
 
 pub type Usage {
-  presses: List<Track<Load?>> = Press.all.map(_ => track.starting_at<Load?>(calendar.start)),
+  presses: List<Track<Pressing?>> =
+    Press.all.map(_ => track.starting_at<Pressing?>(calendar.start)),
   binders: List<Track<Shift>> = Binder.all.map(_ => track.starting_at<Shift>(calendar.start)),
   pub readonly air: Track<Air> = track.starting_at(calendar.start),
   pub readonly jobs_stuck: Track<Int> = track.starting_at(calendar.start),
@@ -22,7 +25,7 @@ pub type Usage {
 
 pub fn Usage.new() -> Usage { Usage {} }
 
-pub fn Usage.of_press(self, press: Press) -> read Track<Load?> { @presses[Int(press)] }
+pub fn Usage.of_press(self, press: Press) -> read Track<Pressing?> { @presses[Int(press)] }
 
 pub fn Usage.of_binder(self, binder: Binder) -> read Track<Shift> { @binders[Int(binder)] }
 
@@ -35,7 +38,10 @@ pub fn Usage.percent_busy(self) -> Int? {
 
 // Records the quarter that's about to pass.
 pub fn Usage.add_quarter(edit self, bindery: Shop) {
-  for press in Press.all { @presses[Int(press)].add_quarter(load_of(bindery, press)) }
+  for press in Press.all {
+    @presses[Int(press)].add_quarter(pressing_of(bindery, press))
+  }
+
   for binder in Binder.all { @binders[Int(binder)].add_quarter(shift_of(bindery, binder)) }
   @air.add_quarter(bindery.air)
   @jobs_stuck.add_quarter(bindery.jobs.count(each => bindery.cause_of_delay(each) is not none))
@@ -47,13 +53,13 @@ pub fn shift_of(bindery: Shop, binder: Binder) -> Shift {
   :busy(book.work(), book.ticket.title)
 }
 
-fn load_of(bindery: Shop, press: Press) -> Load? {
-  book = try waiting.in_press(bindery.jobs, press)
-  activity: Activity = if book.dry_since() is none {
-    try waiting.activity(book, bindery.jobs, bindery.now)
-  } else {
-    :dry_book
+fn pressing_of(bindery: Shop, press: Press) -> Pressing? {
+  load = try loads.in_press(bindery, press)
+  phase: Phase = match load.state {
+    :loading(_, _, _) => if calendar.is_open(bindery.now) { :going_in } else { :left_half_in }
+    :drying(paste) => if paste.is_stretched() { :added_drying } else { :usual_drying }
+    :dry(_, _) => :dry
   }
 
-  Load { title: book.ticket.title, activity }
+  Pressing { title: load.title, phase }
 }

@@ -5,12 +5,11 @@ import ./samples { blocked_press }
 const used = replay.at(blocked_press(), november(3, 10)).usage
 
 test "a press is loaded, dries its book and then holds it until it's emptied" {
-  expect used.of_press(:lying).spans
-      .map(span => (span.state?.title else "", span.state?.activity else :shut, span.length()))
-    == [
-      ("Atlas", :handwork, 4), ("Atlas", :usual_drying, 8), ("Atlas", :dry_book, 88),
-      ("Bible", :handwork, 4),
-    ]
+  spans = used.of_press(:lying).spans
+  expect spans.map(span => (span.state?.title else "", span.state?.phase, span.length())) == [
+    ("Atlas", :going_in, 4), ("Atlas", :usual_drying, 8), ("Atlas", :dry, 88),
+    ("Bible", :going_in, 4),
+  ]
   expect used.of_press(:nipping).time_when(load => load is none) == 26 * 4
 }
 
