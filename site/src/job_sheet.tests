@@ -54,6 +54,23 @@ test "a late job's hours add up to its whole stay" {
   expect tab.texts(css(".obstacle strong")) == ["Got stuck Thu 5, 08:00, waiting for gluing"]
 }
 
+test "README.md's example works as it's shown" {
+  tab = open_tab("/")
+  expect clock(tab) == "Friday 13 November 11:00" and tab.count(css(".late-job")) == 5
+  expect tab.has_text(css(".late-job", showing: "Wedding Album"), "Left 39¾ h late")
+  choose_late(tab, "Wedding Album")
+  expect clock(tab) == "Thursday 5 November 08:00"
+  expect tab.has_text(css(".obstacle"), "waiting for gluing")
+  expect tab.is_visible(
+    "Choir Hymnals was still in the lying press, though dry since Wed 4, 18:15."
+  )
+  tab.click("When you chose it")
+  expect tab.texts(css(".account :is(.head, .is-dry_book, .brace, .is-shut, .total) dd"))
+    == ["12¾ h", "43 h", "136 h", "8¼ h", "22½ h", "113½ h", "191¾ h"]
+  tab.click("Back to the late jobs")
+  expect tab.count(css(".late-job")) == 5
+}
+
 test "wet books and busy binders are named too" {
   tab = open_tab("/")
   choose_late(tab, "Choir Hymnals")
